@@ -1,0 +1,65 @@
+// Cuts a task's work into pieces of one slot each, and says when each piece may run.
+
+import ./rate { Rate }
+
+// A piece has to run in one of the slots `release..deadline`.
+pub data Window {
+  release: Int,
+  deadline: Int,
+
+  // Whether the next piece's window begins in this one's last slot. The literature calls this the
+  // b-bit.
+  overlaps_next: Bool,
+
+  // At a rate of 1/2 or more, running a piece in its last slot can force a run of later pieces into
+  // their last slots too. This is the time by which that run is over. A lower rate has none.
+  group_deadline: Int?,
+}
+
+// How far a task is behind its exact share, in units of 1/period of a slot, if it has run `runs`
+// times in the `elapsed` slots since it joined. It's negative if the task is ahead.
+pub spec fn lag(rate: Rate, elapsed: Int, runs: Int) -> Int {
+  elapsed * rate.slots - runs * rate.period
+}
+
+// Returns the window of the next piece of a task that joined at slot `start`, and has run `runs`
+// times.
+pub fn Window.after(rate: Rate, start: Size, runs: Size) -> Window {
+  // The release is the first slot in which a run wouldn't put the task a whole slot ahead.
+  claim lag(rate, result.release + 1 - start, runs + 1) > -rate.period
+  claim lag(rate, result.release - start, runs + 1) <= -rate.period
+
+  // The deadline is the first time at which, without a run, it would be a whole slot behind.
+  claim lag(rate, result.deadline - start, runs) >= rate.period
+  claim lag(rate, result.deadline - 1 - start, runs) < rate.period
+
+  claim result.overlaps_next == (lag(rate, result.deadline - start, runs + 2) > -rate.period)
+
+  release = Int(i128(runs) * rate.period / rate.slots)
+  end = i128(runs + 1) * rate.period
+  deadline = Int(divide_up(end, rate.slots))
+  Window {
+    release: start + release,
+    deadline: start + deadline,
+    overlaps_next: i128(deadline) * rate.slots != end,
+    group_deadline: group_deadline(rate, deadline).map(time => start + time),
+  }
+}
+
+// Both times are counted from when the task joined. A run of forced pieces lasts until the task
+// next has a slot off, and its slots off fall due like the pieces of a task with the rest of the
+// worker.
+fn group_deadline(rate: Rate, deadline: Int) -> Int? {
+  slots_off = rate.period - rate.slots
+  if slots_off > rate.slots { return none }
+  if slots_off == 0 { return deadline }
+
+  off_by_deadline = divide_up(i128(deadline) * slots_off, rate.period)
+  Int(divide_up(off_by_deadline * rate.period, slots_off))
+}
+
+fn divide_up(amount: i128, divisor: Int) -> i128 {
+  require amount >= 0, divisor > 0
+
+  (amount + divisor - 1) / divisor
+}
