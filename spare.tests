@@ -1,0 +1,34 @@
+import ./rate { max_period }
+
+fn Spare.shown(self) -> Text { "{@numerator}/{@denominator}" }
+
+fn left_of(workers: Size, rates: [Rate]) -> Spare? {
+  var spare = Spare(workers)
+  for rate in rates { spare = try spare.minus(rate) }
+  spare
+}
+
+test "rates can fill the workers to the brim, and no further" {
+  thirds = [Rate(2, 3), Rate(2, 3), Rate(2, 3)]
+  expect left_of(2, thirds)?.shown() == "0/1"
+  expect left_of(2, thirds + [Rate(1, max_period)]) is none
+  expect left_of(2, [Rate(3, 7), Rate(1, 2)])?.shown() == "15/14"
+}
+
+// Sylvester's sequence: each unit fraction leaves just 1/(the next number - 1).
+test "a gap far too small for a float is still seen" {
+  rates = [2, 3, 7, 43, 1807, 3_263_443].map(period => Rate(1, period))
+  spare = left_of(1, rates) else panic("they add up to less than 1")
+  expect spare.covers(Rate(1, 10_650_056_950_806))
+  expect not spare.covers(Rate(1, 10_650_056_950_805))
+  expect spare.minus(Rate(1, 10_650_056_950_807))?.shown() == "1/113423713055421844361000442"
+}
+
+type Period = Int where 1 <= it <= max_period
+
+test "giving every rate back leaves no trace" (pairs: List<(Period, Period)>) {
+  rates = pairs.map(((a, b)) => Rate(min(a, b), max(a, b)))
+  var spare = left_of(rates.size, rates) else panic("there's a worker for each rate")
+  for rate in rates { spare = spare.plus(rate) }
+  expect spare.shown() == "{rates.size}/1"
+}
