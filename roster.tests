@@ -1,0 +1,28 @@
+// Returns the numbers of the tasks that are picked in each of the first slots.
+fn first_picks(workers: Size, rates: [Rate], slots: Size) -> List<List<Size>> {
+  var roster = Roster(), picks = List<List<Size>>()
+  for rate in rates { _ = roster.add(rate) }
+  for _ in 0..slots { picks.push(roster.run_slot(workers).map(id => id.number)) }
+  picks
+}
+
+test "a task doesn't run early, even with workers to spare" {
+  expect first_picks(2, [Rate(3, 7)], 8) == [[0], [], [0], [], [0], [], [], [0]]
+}
+
+test "the earlier deadline goes first" {
+  expect first_picks(1, [Rate(1, 3), Rate(1, 2)], 2) == [[1], [0]]
+}
+
+test "on a tie, a window that overlaps the next goes first" {
+  expect first_picks(1, [Rate(1, 3), Rate(2, 5)], 1) == [[1]]
+}
+
+test "if both overlap, the later group deadline goes first" {
+  expect first_picks(2, [Rate(2, 3), Rate(3, 4)], 1) == [[1, 0]]
+}
+
+test "if PD2 has no preference, the task that joined first goes first" {
+  expect first_picks(1, [Rate(2, 5), Rate(3, 7)], 1) == [[0]]
+  expect first_picks(1, [Rate(3, 7), Rate(2, 5)], 1) == [[0]]
+}

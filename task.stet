@@ -1,0 +1,67 @@
+// A task's progress, and its place in the PD2 order.
+
+import ./rate { Rate }
+import ./window { Window }
+
+// Names a task in the scheduler that gave it out, which never gives out the same id again. A task
+// that joined earlier has a lower id.
+pub type TaskId { pub readonly number: Size }
+
+pub TaskId is Equal, Ordered
+
+pub TaskId is Shown {
+  fn text(self) -> Text { "task {@number}" }
+}
+
+pub fn TaskId.first() -> TaskId { TaskId { number: 0 } }
+
+pub fn TaskId.next(self) -> TaskId { TaskId { number: @number + 1 } }
+
+pub type Task {
+  pub readonly rate: Rate,
+  pub readonly joined_at: Size,
+  pub readonly runs: Size,
+
+  // When its next piece may run.
+  pub readonly window: Window,
+}
+
+pub fn Task.new(rate: Rate, joined_at: Size) -> Task {
+  Task { rate, joined_at, runs: 0, window: Window.after(rate, joined_at, 0) }
+}
+
+pub fn Task.record_run(edit self) {
+  @window = Window.after(@rate, @joined_at, @runs + 1)
+  @runs += 1
+}
+
+// The lowest rank runs first. Ranks are compared field by field, so the fields' order matters.
+pub data Rank { deadline: Int, stands_alone: Bool, negated_group_deadline: Int, id: TaskId }
+
+pub Rank is Ordered
+
+pub fn Rank.of(id: TaskId, window: Window) -> Rank {
+  Rank {
+    deadline: window.deadline,
+    stands_alone: not window.overlaps_next,
+    negated_group_deadline: match window.group_deadline {
+      some(time) if window.overlaps_next => -time
+      else => 0
+    },
+    id,
+  }
+}
+
+// The PD2 rule. The earlier deadline goes first. On a tie, a piece whose window overlaps the next
+// goes first, and if both do, the one with the later group deadline.
+pub spec fn goes_first(a: Window, b: Window) -> Bool {
+  if a.deadline != b.deadline { return a.deadline < b.deadline }
+  if not (a.overlaps_next and b.overlaps_next) { return a.overlaps_next }
+  (a.group_deadline else 0) > (b.group_deadline else 0)
+}
+
+// Ranks follow PD2, and where it has no preference, the task that joined first goes first.
+pub proof fn ranks_follow_pd2(a_id: TaskId, a: Window, b_id: TaskId, b: Window) {
+  claim (Rank.of(a_id, a) < Rank.of(b_id, b))
+    == (goes_first(a, b) or (not goes_first(b, a) and a_id < b_id))
+}
