@@ -1,0 +1,54 @@
+// Watches a scheduler from outside, and checks after each slot that no task has been harmed. It
+// knows nothing about windows or PD2.
+
+import pfair { Rate, Scheduler, TaskId }
+
+// `lag` is in units of 1/period of a slot.
+data Watched { rate: Rate, lag: Int = 0, worker: Size? = none }
+
+pub type Watch {
+  pub readonly scheduler: Scheduler,
+  tasks: Map<TaskId, Watched> = Map(),
+  previous: List<TaskId?> = [],
+}
+
+pub fn Watch.new(workers: Size) -> Watch { Watch { scheduler: Scheduler(workers) } }
+
+pub fn Watch.add(edit self, rate: Rate) -> TaskId {
+  id = @scheduler.add(rate)
+  @tasks[id] = Watched { rate }
+  id
+}
+
+pub fn Watch.run(edit self, slots: Int) {
+  for _ in 0..slots { _ = @step() }
+}
+
+pub fn Watch.step(edit self) -> List<TaskId?> {
+  placed = @scheduler.step()
+  expect placed.size == @scheduler.workers()
+  for worker, occupant in placed {
+    id = occupant else continue
+    expect @tasks.has(id)
+    expect placed.count(other => other == id) == 1
+    expect (@previous.find(occupant) else worker) == worker
+
+    // It only moves to make way for a task that's going back to the same worker.
+    if @tasks[id].worker is some(own) and own != worker {
+      expect placed[own] is some(rival) and @tasks[rival].worker == own
+    }
+  }
+
+  for id, edit task in @tasks {
+    task.lag += task.rate.slots
+    if placed.find(some(id)) is some(worker) {
+      task.lag -= task.rate.period
+      task.worker = worker
+    }
+
+    expect -task.rate.period < task.lag < task.rate.period
+  }
+
+  @previous = placed
+  placed
+}
