@@ -12,7 +12,7 @@ test "three tasks of 2/3 share two workers" {
 test "a task that doesn't fit is refused, and a smaller one can still join" {
   var scheduler = Scheduler(1)
   _ = scheduler.add(Rate(3, 7))
-  expect scheduler.add(Rate(3, 5)) fails NoRoom { .. }
+  expect scheduler.add(Rate(3, 5)) fails NoRoom { fits_at: none }
   expect scheduler.add(Rate(4, 7)) succeeds
 }
 
@@ -26,6 +26,60 @@ test "a late task's share is counted from when it joined" {
 
 test "with no workers, nothing fits" {
   var scheduler = Scheduler(0)
-  expect scheduler.add(Rate(1, 1000)) fails NoRoom { .. }
+  expect scheduler.add(Rate(1, 1000)) fails NoRoom { fits_at: none }
   expect scheduler.step().is_empty()
+}
+
+// Runs one task alone for some slots, removes it, and returns when its share is free.
+fn free_after(slots: Int, period: Int, steps: Int) -> Int? {
+  var scheduler = Scheduler(1)
+  id = scheduler.add(Rate(slots, period))
+  for _ in 0..steps { _ = scheduler.step() }
+  scheduler.remove(id)
+}
+
+test free_after {
+  1, 3, 0  => 0  // It never ran.
+  1, 3, 1  => 3  // At its last deadline.
+  1, 3, 3  => 3
+  2, 5, 1  => 4  // One slot later, since its windows overlap.
+  8, 11, 1 => 4  // At its group deadline.
+  8, 11, 3 => 8
+  1, 2, 1  => 2
+  1, 1, 5  => 5
+}
+
+test "a removed task stops at once, and its share is reused no sooner than it said" {
+  var scheduler = Scheduler(1)
+  id = scheduler.add(Rate(4, 5))
+  _ = scheduler.step()
+  expect scheduler.remove(id) == 5
+  expect scheduler.task(id) is none and scheduler.remove(id) is none
+  while scheduler.now() < 5 {
+    expect scheduler.add(Rate(1, 2)) fails NoRoom { fits_at: some(5) }
+    expect scheduler.step() == [none]
+  }
+
+  expect scheduler.add(Rate(1, 1)) != id
+}
+
+test "a refusal counts the shares that are held back, and no others" {
+  var scheduler = Scheduler(2)
+  ids = [Rate(1, 2), Rate(1, 4), Rate(1, 1), Rate(1, 4)].map(rate => scheduler.add(rate))
+  for _ in 0..6 { _ = scheduler.step() }
+  expect scheduler.remove(ids[0]) == 6 and scheduler.remove(ids[1]) == 8
+  expect scheduler.add(Rate(4, 5)) fails NoRoom { fits_at: none }
+  expect scheduler.add(Rate(3, 4)) fails NoRoom { fits_at: some(8) }
+  expect scheduler.add(Rate(1, 2)) succeeds
+}
+
+test "a steady turnover of tasks leaves nothing behind" {
+  var scheduler = Scheduler(1)
+  for round in 0..100 {
+    id = scheduler.add(Rate(1, 1))
+    if round % 2 == 0 { _ = scheduler.step() }
+    _ = scheduler.remove(id)
+  }
+
+  expect scheduler.roster.tasks.is_empty() and scheduler.seating.seats.is_empty()
 }

@@ -28,6 +28,13 @@ pub fn Roster.add(edit self, rate: Rate) -> TaskId {
   id
 }
 
+pub fn Roster.remove(edit self, id: TaskId) -> Task? {
+  task = try @tasks.swap_remove(id)
+  _ = @waiting.remove((task.window.release, id))
+  _ = @ready.remove(Rank.of(id, task.window))
+  task
+}
+
 // Picks the tasks for the current slot, most urgent first, and moves on to the next slot.
 pub fn Roster.run_slot(edit self, workers: Size) -> List<TaskId> {
   @release_pieces()

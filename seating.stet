@@ -22,6 +22,8 @@ pub fn Seating.place(edit self, picks: [TaskId], slot: Size) -> List<TaskId?> {
   placed
 }
 
+pub fn Seating.forget(edit self, id: TaskId) { _ = @seats.swap_remove(id) }
+
 // Gives each worker back to the pick that ran on it most recently, if there is one.
 fn Seating.returning(self, picks: [TaskId]) -> List<TaskId?> {
   var placed = List<TaskId?>.filled(@workers, none)

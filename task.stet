@@ -35,6 +35,17 @@ pub fn Task.record_run(edit self) {
   @runs += 1
 }
 
+// Returns the time until which the task's share has to be held back if it stops running. Its last
+// run may have been early, and have put off others' work on the strength of the slots that it would
+// sit out afterward. This is the rule of Srinivasan and Anderson's "Fair scheduling of dynamic task
+// systems on multiprocessors". A piece that never ran delayed nobody, so it doesn't count.
+pub fn Task.share_needed_until(self) -> Int {
+  if @runs == 0 { return @joined_at }
+
+  last = Window.after(@rate, @joined_at, @runs - 1)
+  last.group_deadline else if last.overlaps_next { last.deadline + 1 } else { last.deadline }
+}
+
 // The lowest rank runs first. Ranks are compared field by field, so the fields' order matters.
 pub data Rank { deadline: Int, stands_alone: Bool, negated_group_deadline: Int, id: TaskId }
 

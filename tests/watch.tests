@@ -20,6 +20,11 @@ pub fn Watch.add(edit self, rate: Rate) -> TaskId {
   id
 }
 
+pub fn Watch.remove(edit self, id: TaskId) -> Int {
+  _ = @tasks.swap_remove(id)
+  @scheduler.remove(id) else panic("the task was there")
+}
+
 pub fn Watch.run(edit self, slots: Int) {
   for _ in 0..slots { _ = @step() }
 }

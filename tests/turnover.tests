@@ -1,0 +1,66 @@
+// Tasks that leave just after they've run, and are replaced as soon as the scheduler allows. If a
+// share were freed too soon, this is how the tasks that stay would fall behind.
+
+import pfair { Rate, TaskId }
+import random
+import ./watch { Watch }
+
+fn fill_with(edit watch: Watch, rate: Rate) -> List<TaskId> {
+  var ids = List<TaskId>()
+  loop {
+    ids.push(watch.add(rate) catch _ { return ids })
+  }
+}
+
+// Each visitor leaves after `stay` runs.
+fn run_with_visitors(workers: Size, residents: [Rate], visitor: Rate, stay: Int, slots: Int) {
+  var watch = Watch(workers), visitors = Set<TaskId>()
+  for rate in residents { _ = watch.add(rate) }
+  for _ in 0..slots {
+    visitors.extend(fill_with(edit watch, visitor))
+    for id in watch.step().filter_map(id => id) {
+      if visitors.has(id) and watch.scheduler.task(id)?.runs == stay { _ = watch.remove(id) }
+    }
+  }
+}
+
+test "light visitors don't delay the tasks that stay" {
+  run_with_visitors(15, List.filled(8, Rate(3, 8)), Rate(2, 5), stay: 1, slots: 60)
+}
+
+test "heavy visitors don't delay the tasks that stay" {
+  run_with_visitors(35, List.filled(9, Rate(7, 9)), Rate(4, 5), stay: 1, slots: 60)
+}
+
+test "no pair of rates with periods up to 7 does harm, as residents and visitors" {
+  set_time_limit(120s)
+  var rates = List<Rate>()
+  for period in 1..=7 {
+    for slots in 1..=period { rates.push_unique(Rate(slots, period)) }
+  }
+
+  for resident in rates {
+    for visitor in rates {
+      workers = resident.slots + visitor.slots
+      for stay in 1..=2 {
+        run_with_visitors(workers, List.filled(resident.period, resident), visitor, stay, slots: 30)
+      }
+    }
+  }
+}
+
+test "random turnover on full workers harms nobody" (seed: u64) {
+  var rng = random.new(seed)
+  var watch = Watch(1 + rng.below(8))
+  period = 2 + rng.below(23)
+  for _ in 0..60 {
+    // The smallest rate comes last, and takes up whatever is left.
+    for slots in [1 + rng.below(period), 1 + rng.below(period), 1] {
+      _ = fill_with(edit watch, Rate(slots, period))
+    }
+
+    for id in watch.step().filter_map(id => id) {
+      if rng.below(4) == 0 { _ = watch.remove(id) }
+    }
+  }
+}
