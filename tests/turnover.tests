@@ -12,22 +12,33 @@ fn fill_with(edit watch: Watch, rate: Rate) -> List<TaskId> {
   }
 }
 
-// Each visitor leaves after `stay` runs.
+// Each visitor leaves after `stay` runs. The first visitors join before the residents, so that ties
+// go against the residents. It's tried with replacements that leave in turn, and with ones that
+// stay.
 fn run_with_visitors(workers: Size, residents: [Rate], visitor: Rate, stay: Int, slots: Int) {
-  var watch = Watch(workers), visitors = Set<TaskId>()
-  for rate in residents { _ = watch.add(rate) }
-  for _ in 0..slots {
-    visitors.extend(fill_with(edit watch, visitor))
-    for id in watch.step().filter_map(id => id) {
-      if visitors.has(id) and watch.scheduler.task(id)?.runs == stay { _ = watch.remove(id) }
+  for replacements_leave in [true, false] {
+    var watch = Watch(workers)
+    placeholders = residents.map(rate => watch.add(rate))
+    var visitors = Set.of(fill_with(edit watch, visitor))
+    for id in placeholders { _ = watch.remove(id) }
+    for rate in residents { _ = watch.add(rate) }
+
+    for _ in 0..slots {
+      replacements = fill_with(edit watch, visitor)
+      if replacements_leave { visitors.extend(replacements) }
+      for id in watch.step().filter_map(id => id) {
+        if visitors.has(id) and watch.scheduler.task(id)?.runs == stay { _ = watch.remove(id) }
+      }
     }
   }
 }
 
+// A deadline is missed here if a share is freed at the last deadline, and not a slot later.
 test "light visitors don't delay the tasks that stay" {
   run_with_visitors(15, List.filled(8, Rate(3, 8)), Rate(2, 5), stay: 1, slots: 60)
 }
 
+// And here, if it's freed a slot after the last deadline, and not at the group deadline.
 test "heavy visitors don't delay the tasks that stay" {
   run_with_visitors(35, List.filled(9, Rate(7, 9)), Rate(4, 5), stay: 1, slots: 60)
 }
