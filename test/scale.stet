@@ -1,0 +1,53 @@
+// Runs large task sets that fill their workers, and prints how long each part takes.
+
+import pfair { Rate, Scheduler, TaskId }
+
+fn timed(title: Str, count: Int, work: fn()) {
+  start = Clock.monotonic()
+  work()
+  Console.print("  {title}: {(Clock.monotonic() - start).micros() * 1000 / count} ns each")
+}
+
+fn exercise(workers: Size, rates: [Rate], slots: Int) {
+  Console.print("{rates.size} tasks on {workers} workers")
+  var scheduler = Scheduler(workers), ids = List<TaskId>()
+  timed("add", rates.size, () => {
+    for rate in rates {
+      ids.push(scheduler.add(rate) catch _ { panic("the rates fit") })
+    }
+  })
+
+  timed("step", slots, () => {
+    for _ in 0..slots { _ = scheduler.step() }
+  })
+
+  for i, id in ids {
+    runs = scheduler.task(id)?.runs else panic("a task has gone")
+    lag = i128(slots) * rates[i].slots - i128(runs) * rates[i].period
+    if not -rates[i].period < lag < rates[i].period { panic("{id} has drifted") }
+  }
+
+  timed("remove", ids.size, () => {
+    for id in ids { _ = scheduler.remove(id) }
+  })
+}
+
+// Rates of 1 to 7 slots in a common period, which add up to exactly `workers`.
+fn full_set(workers: Int, sevens: Int) -> List<Rate> {
+  var rates = List<Rate>()
+  for i in 0..7 * sevens { rates.push(Rate(1 + i % 7, 28 * sevens / workers)) }
+  rates
+}
+
+fn main() {
+  exercise(4, full_set(4, sevens: 3), slots: 1_000_000)
+  exercise(8, full_set(8, sevens: 15_000), slots: 500_000)
+
+  // The hard case for exact sums: long periods that share few factors.
+  var unrelated = List<Rate>()
+  for i in 0..2_000 {
+    unrelated.push(Rate(4_000_000_000_000_001, 1_000_000_000_000_000_000 - i))
+  }
+
+  exercise(9, unrelated, slots: 100_000)
+}
