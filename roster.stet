@@ -2,7 +2,7 @@
 
 import sorted { SortedMap }
 import ./rate { Rate }
-import ./task { Rank, Task, TaskId }
+import ./task { Rank, Task, TaskId, are_distinct, stays_even }
 
 // Each task is in one of the two queues, so a slot never has to look at all the tasks.
 pub type Roster {
@@ -16,10 +16,42 @@ pub type Roster {
   // The tasks whose next piece has been released.
   ready: SortedMap<Rank, ()> = SortedMap.new(),
 }
+  claim @waiting.is_valid() and @ready.is_valid()
+  claim every id, _ in @tasks { id < @next_id }
+  claim every id, task in @tasks {
+    @waiting.has((task.window.release, id)) != @ready.has(Rank.of(id, task.window))
+  }
+  claim every entry in @waiting.entries() {
+    @tasks.get(entry.key.1) is some(task) and task.window.release == entry.key.0
+  }
+  claim every entry in @ready.entries() {
+    @tasks.get(entry.key.id) is some(task)
+      and entry.key == Rank.of(entry.key.id, task.window)
+      and task.window.release <= @now
+  }
 
-pub fn Roster.new() -> Roster { Roster {} }
+pub spec fn Roster.is_even(self) -> Bool {
+  every _, task in @tasks { task.is_even_at(@now) }
+}
+
+pub fn Roster.new() -> Roster {
+  claim result.now == 0 and result.tasks.is_empty()
+
+  Roster {}
+}
 
 pub fn Roster.add(edit self, rate: Rate) -> TaskId {
+  claim @now == old @now and not (old @tasks).has(result)
+  claim @tasks.get(result) is some(added)
+    and added.rate == rate
+    and added.joined_at == @now
+    and added.runs == 0
+  claim every other: TaskId {
+    other == result or @tasks.get(other) == (old @tasks).get(other)
+  }
+
+  claim if (old self).is_even() { @is_even() }
+
   id = @next_id
   task = Task(rate, @now)
   @next_id = id.next()
@@ -29,6 +61,10 @@ pub fn Roster.add(edit self, rate: Rate) -> TaskId {
 }
 
 pub fn Roster.remove(edit self, id: TaskId) -> Task? {
+  claim @now == old @now and result == (old @tasks).get(id) and not @tasks.has(id)
+  claim every other: TaskId { other == id or @tasks.get(other) == (old @tasks).get(other) }
+  claim if (old self).is_even() { @is_even() }
+
   task = try @tasks.swap_remove(id)
   _ = @waiting.remove((task.window.release, id))
   _ = @ready.remove(Rank.of(id, task.window))
@@ -37,6 +73,12 @@ pub fn Roster.remove(edit self, id: TaskId) -> Task? {
 
 // Picks the tasks for the current slot, most urgent first, and moves on to the next slot.
 pub fn Roster.run_slot(edit self, workers: Size) -> List<TaskId> {
+  claim @now == old @now + 1
+  claim result.size <= workers and are_distinct(result)
+  claim are_most_urgent(result, old @tasks, old @now, workers)
+  claim counts_runs(@tasks, old @tasks, result)
+  claim if (old self).is_even() { @is_even() }
+
   @release_pieces()
   picks = @run_most_urgent(workers)
   @now += 1
@@ -46,28 +88,119 @@ pub fn Roster.run_slot(edit self, workers: Size) -> List<TaskId> {
     panic("a task has fallen a whole slot behind")
   }
 
+  prove every id, task in old @tasks { picks.has(id) or @now < task.window.deadline }
+  prove every id, task in @tasks {
+    if (old @tasks)[id].is_even_at(old @now) { task.is_even_at(@now) }
+  } by {
+    stays_even((old @tasks)[id], task, old @now)
+  }
+
   picks
 }
 
 fn Roster.release_pieces(edit self) {
+  claim identical(@tasks, old @tasks) and @now == old @now
+  claim every id, task in @tasks {
+    if task.window.release <= @now { @ready.has(Rank.of(id, task.window)) }
+  }
+
   while @waiting.first() is some(entry) and entry.key.0 <= @now {
+    invariant identical(@tasks, old @tasks) and @now == old @now
+
     id = entry.key.1
     _ = @waiting.pop_first()
     _ = @ready.put(Rank.of(id, @tasks[id].window), ())
   }
 }
 
-// A task that runs goes back to waiting even if its next piece has already been released, which is
-// what keeps it from being picked twice.
 fn Roster.run_most_urgent(edit self, workers: Size) -> List<TaskId> {
+  claim @now == old @now and result.size <= workers and are_distinct(result)
+  claim counts_runs(@tasks, old @tasks, result)
+  claim took_least(result, self, old self)
+  claim result.size == workers or @ready.entries().size == 0
+
   var picks = List<TaskId>()
-  while picks.size < workers and @ready.pop_first() is some(entry) {
-    id = entry.key.id
-    edit task = @tasks[id]
-    task.record_run()
-    _ = @waiting.put((task.window.release, id), ())
-    picks.push(id)
+  while picks.size < workers {
+    invariant @now == old @now and picks.size <= workers and are_distinct(picks)
+    invariant counts_runs(@tasks, old @tasks, picks)
+    invariant took_least(picks, self, old self)
+
+    picks.push(@run_first() else break)
   }
 
   picks
+}
+
+// A task that runs goes back to waiting even if its next piece has already been released, which is
+// what keeps it from being picked twice.
+fn Roster.run_first(edit self) -> TaskId? {
+  claim @now == old @now
+  claim if result is some(id) {
+    (old @tasks).get(id) is some(before)
+      and @tasks.get(id) is some(after)
+      and after.is_one_run_past(before)
+      and (old @ready).has(Rank.of(id, before.window))
+      and (every other: TaskId { other == id or @tasks.get(other) == (old @tasks).get(other) })
+      and (every rank: Rank {
+        @ready.has(rank) == (rank.id != id and (old @ready).has(rank))
+      })
+      and every entry in @ready.entries() { Rank.of(id, before.window) < entry.key }
+  } else {
+    identical(@tasks, old @tasks)
+      and @ready.entries().size == 0
+      and (old @ready).entries().size == 0
+  }
+
+  first = try @ready.pop_first()
+  id = first.key.id
+  edit task = @tasks[id]
+  task.record_run()
+  _ = @waiting.put((task.window.release, id), ())
+  id
+}
+
+// Whether every pick's piece has been released, and any other released piece is passed over only
+// because all the workers have more urgent ones.
+pub spec fn are_most_urgent(
+  picks: [TaskId],
+  tasks: Map<TaskId, Task>,
+  slot: Int,
+  workers: Int,
+) -> Bool {
+  (every pick in picks {
+    tasks.get(pick) is some(task) and task.window.release <= slot
+  })
+    and every id, task in tasks {
+      if task.window.release <= slot and not picks.has(id) {
+        picks.size == workers
+          and every pick in picks { Rank.of(pick, tasks[pick].window) < Rank.of(id, task.window) }
+      }
+    }
+}
+
+// Whether each pick has had one more run, and nothing else about the tasks has changed.
+pub spec fn counts_runs(
+  after: Map<TaskId, Task>,
+  before: Map<TaskId, Task>,
+  picks: [TaskId],
+) -> Bool {
+  every id: TaskId {
+    if picks.has(id) {
+      before.get(id) is some(was) and after.get(id) is some(task) and task.is_one_run_past(was)
+    } else {
+      after.get(id) == before.get(id)
+    }
+  }
+}
+
+// Whether the picks came from the front of the ready queue, and the rest are still in it.
+spec fn took_least(picks: [TaskId], after: Roster, before: Roster) -> Bool {
+  (every rank: Rank {
+    after.ready.has(rank) == (before.ready.has(rank) and not picks.has(rank.id))
+  })
+    and every pick in picks {
+      before.tasks.get(pick) is some(task)
+        and before.ready.has(Rank.of(pick, task.window))
+        and every entry in after.ready.entries() { Rank.of(pick, task.window) < entry.key }
+    }
 }

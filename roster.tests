@@ -1,3 +1,6 @@
+import sim
+import tasks
+
 // Returns the numbers of the tasks that are picked in each of the first slots.
 fn first_picks(workers: Size, rates: [Rate], slots: Size) -> List<List<Size>> {
   var roster = Roster(), picks = List<List<Size>>()
@@ -25,4 +28,9 @@ test "if both overlap, the later group deadline goes first" {
 test "if PD2 has no preference, the task that joined first goes first" {
   expect first_picks(1, [Rate(2, 5), Rate(3, 7)], 1) == [[0]]
   expect first_picks(1, [Rate(3, 7), Rate(2, 5)], 1) == [[0]]
+}
+
+test "an overloaded roster stops, and doesn't let a task drift" {
+  sim.allow_panics(1)
+  expect tasks.isolated(() => first_picks(1, [Rate(2, 3), Rate(2, 3)], 3)) fails _
 }

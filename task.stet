@@ -1,7 +1,7 @@
 // A task's progress, and its place in the PD2 order.
 
 import ./rate { Rate }
-import ./window { Window }
+import ./window { Window, lag }
 
 // Names a task in the scheduler that gave it out, which never gives out the same id again. A task
 // that joined earlier has a lower id.
@@ -17,6 +17,12 @@ pub fn TaskId.first() -> TaskId { TaskId { number: 0 } }
 
 pub fn TaskId.next(self) -> TaskId { TaskId { number: @number + 1 } }
 
+pub spec fn are_distinct(ids: [TaskId]) -> Bool {
+  every i in 0..ids.size {
+    every j in 0..i { ids[i] != ids[j] }
+  }
+}
+
 pub type Task {
   pub readonly rate: Rate,
   pub readonly joined_at: Size,
@@ -25,12 +31,45 @@ pub type Task {
   // When its next piece may run.
   pub readonly window: Window,
 }
+  // Running in the window, and only there, keeps it within a slot of its share.
+  claim lag(@rate, @window.release + 1 - @joined_at, @runs + 1) > -@rate.period
+  claim lag(@rate, @window.release - @joined_at, @runs + 1) <= -@rate.period
+  claim lag(@rate, @window.deadline - @joined_at, @runs) >= @rate.period
+  claim lag(@rate, @window.deadline - 1 - @joined_at, @runs) < @rate.period
+  claim @window.release < @window.deadline
+
+// Whether the task is less than one slot from its exact share at this time.
+pub spec fn Task.is_even_at(self, time: Int) -> Bool {
+  -@rate.period < lag(@rate, time - @joined_at, @runs) < @rate.period
+}
+
+pub spec fn Task.is_one_run_past(self, before: Task) -> Bool {
+  @rate == before.rate and @joined_at == before.joined_at and @runs == before.runs + 1
+}
+
+// A task stays even if it runs once its piece is released, or sits out a slot that isn't its last.
+pub proof fn stays_even(before: Task, after: Task, slot: Int) {
+  claim if before.is_even_at(slot)
+      and before.window.release <= slot
+      and after.is_one_run_past(before) {
+    after.is_even_at(slot + 1)
+  }
+
+  claim if before.is_even_at(slot) and slot + 1 < before.window.deadline {
+    before.is_even_at(slot + 1)
+  }
+}
 
 pub fn Task.new(rate: Rate, joined_at: Size) -> Task {
+  claim result.rate == rate and result.joined_at == joined_at and result.runs == 0
+  claim result.is_even_at(joined_at)
+
   Task { rate, joined_at, runs: 0, window: Window.after(rate, joined_at, 0) }
 }
 
 pub fn Task.record_run(edit self) {
+  claim @is_one_run_past(old self)
+
   @window = Window.after(@rate, @joined_at, @runs + 1)
   @runs += 1
 }
@@ -47,18 +86,16 @@ pub fn Task.share_needed_until(self) -> Int {
 }
 
 // The lowest rank runs first. Ranks are compared field by field, so the fields' order matters.
-pub data Rank { deadline: Int, stands_alone: Bool, negated_group_deadline: Int, id: TaskId }
+pub data Rank { deadline: Int, stands_alone: Bool, inverted_group_deadline: Int, id: TaskId }
 
 pub Rank is Ordered
 
 pub fn Rank.of(id: TaskId, window: Window) -> Rank {
+  group_deadline = if window.overlaps_next { window.group_deadline else 0 } else { 0 }
   Rank {
     deadline: window.deadline,
     stands_alone: not window.overlaps_next,
-    negated_group_deadline: match window.group_deadline {
-      some(time) if window.overlaps_next => -time
-      else => 0
-    },
+    inverted_group_deadline: ~group_deadline,
     id,
   }
 }
