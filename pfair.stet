@@ -5,9 +5,9 @@ pub module
 
 import ./rate
 import ./roster { Roster }
-import ./seating { Seating }
+import ./seating { Seat, Seating, has_nobody_twice, is_only_moved_for_cause }
 import ./shares { Shares }
-import ./task
+import ./task { goes_first }
 import ./window
 
 pub type NoRoom = shares.NoRoom
@@ -19,6 +19,9 @@ pub type Window = window.Window
 
 // It never reads a clock. A slot is as long as its caller likes, and passes when `step` is called.
 pub type Scheduler { roster: Roster, shares: Shares, seating: Seating }
+  // No task is ever a whole slot from its exact share.
+  claim @roster.is_even()
+  claim every _, seat in @seating.seats { seat.slot < @roster.now }
 
 pub fn Scheduler.new(workers: Size) -> Scheduler {
   Scheduler { roster: Roster(), shares: Shares(workers), seating: Seating(workers) }
@@ -52,6 +55,51 @@ pub fn Scheduler.remove(edit self, id: TaskId) -> Int? {
 // Fills the current slot and moves on to the next. The result has an item for each worker, which is
 // the task that it should run, or none if it's idle.
 pub fn Scheduler.step(edit self) -> List<TaskId?> {
+  claim result.size == @workers() and @workers() == (old self).workers()
+  claim @now() == (old self).now() + 1
+  claim has_nobody_twice(result)
+
+  // The tasks that are given a worker are just the ones whose runs are counted.
+  claim every id: TaskId {
+    if result.has(some(id)) {
+      (old self).task(id) is some(before)
+        and @task(id) is some(after)
+        and after.is_one_run_past(before)
+    } else {
+      @task(id) == (old self).task(id)
+    }
+  }
+
+  // A task that runs has been released, and one that's passed over loses to every task that runs.
+  claim every id: TaskId {
+    if (old self).task(id) is some(task) {
+      if result.has(some(id)) {
+        task.window.release <= (old self).now()
+      } else {
+        task.window.release > (old self).now() or every occupant in result {
+          occupant is some(winner)
+            and (old self).task(winner) is some(rival)
+            and not goes_first(task.window, rival.window)
+        }
+      }
+    }
+  }
+
+  claim every occupant in result {
+    if occupant is some(id) { is_only_moved_for_cause(id, result, old @seating.seats) }
+  }
+
+  // A task that runs in two slots in a row stays on its worker.
+  claim every id, seat in old @seating.seats {
+    if seat.slot + 1 == (old self).now() and result.has(some(id)) { result[seat.worker] == id }
+  }
+
+  claim every worker, occupant in result {
+    if occupant is some(id) {
+      @seating.seats.get(id) == Seat { worker, slot: (old self).now() }
+    }
+  }
+
   slot = @now()
   picks = @roster.run_slot(@workers())
   @shares.free_due(@now())
