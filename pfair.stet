@@ -8,7 +8,7 @@ import ./roster { Roster }
 import ./seating { Seat, Seating, has_nobody_twice, is_only_moved_for_cause }
 import ./shares { Shares }
 import ./task { goes_first }
-import ./window
+import ./window { lag }
 
 pub type NoRoom = shares.NoRoom
 pub type Rate = rate.Rate
@@ -37,6 +37,17 @@ pub fn Scheduler.task(self, id: TaskId) -> Task? { @roster.tasks.get(id) }
 
 // Adds a task, whose share is counted from now. If it doesn't fit, nothing changes.
 pub fn Scheduler.add(edit self, rate: Rate) -> TaskId fails NoRoom {
+  claim if succeeds {
+    (old self).task(result) is none
+      and @task(result) is some(added)
+      and added.rate == rate
+      and added.joined_at == @now()
+      and added.runs == 0
+      and every other: TaskId { other == result or @task(other) == (old self).task(other) }
+  } else {
+    identical(self, old self)
+  }
+
   @shares.reserve(rate)
   @roster.add(rate)
 }
@@ -44,6 +55,16 @@ pub fn Scheduler.add(edit self, rate: Rate) -> TaskId fails NoRoom {
 // Stops a task at once, and returns the slot from which its share can be reused, which may be now.
 // Returns none if the task has already been removed.
 pub fn Scheduler.remove(edit self, id: TaskId) -> Int? {
+  claim (result is none) == ((old self).task(id) is none) and @task(id) is none
+  claim every other: TaskId { other == id or @task(other) == (old self).task(other) }
+
+  // Its share is held back at least until it has paid for every slot that the task ran.
+  claim if result is some(free) and (old self).task(id) is some(gone) {
+    free >= @now()
+      and lag(gone.rate, free - gone.joined_at, gone.runs) >= 0
+      and (free == @now() or @shares.held_back.get((free, id)) == gone.rate)
+  }
+
   departing = try @roster.remove(id)
   @seating.forget(id)
   free_at = max(@now(), departing.share_needed_until())

@@ -79,6 +79,9 @@ pub fn Task.record_run(edit self) {
 // sit out afterward. This is the rule of Srinivasan and Anderson's "Fair scheduling of dynamic task
 // systems on multiprocessors". A piece that never ran delayed nobody, so it doesn't count.
 pub fn Task.share_needed_until(self) -> Int {
+  // By then its share has paid for every slot that it ran.
+  claim lag(@rate, result - @joined_at, @runs) >= 0
+
   if @runs == 0 { return @joined_at }
 
   last = Window.after(@rate, @joined_at, @runs - 1)

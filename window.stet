@@ -34,6 +34,8 @@ pub fn Window.after(rate: Rate, start: Size, runs: Size) -> Window {
   claim lag(rate, result.deadline - 1 - start, runs) < rate.period
 
   claim result.overlaps_next == (lag(rate, result.deadline - start, runs + 2) > -rate.period)
+  claim (result.group_deadline is none) == (2 * rate.slots < rate.period)
+  claim if result.group_deadline is some(time) { time >= result.deadline }
 
   release = Int(i128(runs) * rate.period / rate.slots)
   end = i128(runs + 1) * rate.period
@@ -50,6 +52,9 @@ pub fn Window.after(rate: Rate, start: Size, runs: Size) -> Window {
 // next has a slot off, and its slots off fall due like the pieces of a task with the rest of the
 // worker.
 fn group_deadline(rate: Rate, deadline: Int) -> Int? {
+  claim (result is none) == (2 * rate.slots < rate.period)
+  claim if result is some(time) { time >= deadline }
+
   slots_off = rate.period - rate.slots
   if slots_off > rate.slots { return none }
   if slots_off == 0 { return deadline }
