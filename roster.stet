@@ -88,6 +88,7 @@ pub fn Roster.run_slot(edit self, workers: Size) -> List<TaskId> {
     panic("a task has fallen a whole slot behind")
   }
 
+  // A task that sat out is either still waiting, or due no sooner than the one just checked.
   prove every id, task in old @tasks { picks.has(id) or @now < task.window.deadline }
   prove every id, task in @tasks {
     if (old @tasks)[id].is_even_at(old @now) { task.is_even_at(@now) }

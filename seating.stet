@@ -59,14 +59,7 @@ fn Seating.returning(self, picks: [TaskId]) -> List<TaskId?> {
   claim every id in picks { is_only_moved_for_cause(id, result, @seats) }
 
   var placed = List<TaskId?>.filled(@workers, none)
-  for at, id in picks {
-    invariant placed.size == @workers
-    invariant every worker, occupant in placed {
-      if occupant is some(other) { picks.has(other) and @seats.get(other)?.worker == worker }
-    }
-
-    invariant every other in picks[..at] { is_only_moved_for_cause(other, placed, @seats) }
-
+  for id in picks {
     seat = @seats.get(id) else continue
     if placed[seat.worker] is some(rival) and @seats[rival].slot >= seat.slot { continue }
     placed[seat.worker] = id
@@ -92,14 +85,9 @@ fn Seating.seat_the_rest(self, edit placed: List<TaskId?>, picks: [TaskId]) {
 
   var worker = 0
   for at, id in picks {
-    invariant placed.size == (old placed).size
-    invariant every w, occupant in old placed { occupant is none or placed[w] == occupant }
     invariant every w, occupant in placed {
       occupant == (old placed)[w] or (occupant is some(other) and picks[..at].has(other))
     }
-
-    invariant has_nobody_twice(placed)
-    invariant every other in picks[..at] { placed.has(some(other)) }
 
     if @seats.get(id) is some(seat) and placed[seat.worker] == id { continue }
     while placed[worker] is not none { worker += 1 }

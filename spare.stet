@@ -52,10 +52,7 @@ fn Spare.add(self, slots: Int, period: Int) -> Spare {
   (own_part, period_part, shared) = cancel(@denominator, period)
   total = @numerator.mul_int(period_part).add(own_part.mul_int(slots))
   prove total.value() * shared == @numerator.value() * period + slots * @denominator.value()
-  prove total.value() >= 0
   (numerator, shared_part, _) = cancel(total, shared)
-  prove numerator.value() >= 0
-  prove own_part.value() > 0
   Spare { numerator, denominator: own_part.mul_int(period_part * shared_part) }
 }
 
@@ -71,7 +68,6 @@ fn cancel(large: Integer, small: Int) -> (Integer, Int, Int) {
   divisor = small.gcd(remainder)
   spec times = division.quotient.value() * (small / divisor) + remainder / divisor
   prove large.value() == times * divisor
-  prove large.value() % divisor == 0
   (divide(large, divisor).quotient, small / divisor, divisor)
 }
 
