@@ -37,6 +37,8 @@ pub type Task {
   claim lag(@rate, @window.deadline - @joined_at, @runs) >= @rate.period
   claim lag(@rate, @window.deadline - 1 - @joined_at, @runs) < @rate.period
   claim @window.release < @window.deadline
+  claim @window.overlaps_next
+    == (lag(@rate, @window.deadline - @joined_at, @runs + 2) > -@rate.period)
 
 // Whether the task is less than one slot from its exact share at this time.
 pub spec fn Task.is_even_at(self, time: Int) -> Bool {
