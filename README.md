@@ -1,3 +1,78 @@
 # pfair
-A proportionate-fair scheduler, which gives recurring tasks exact fractional rates across several
-workers. SPEC.md says what it's for, and NOTES.md has its rules.
+A scheduler for recurring work that has to advance steadily on a few identical workers. Give each
+task a rate, such as 3 slots in every 7, and ask it once a slot what each worker should run. Rates
+can add up to exactly the number of workers, and every task stays less than one slot from its exact
+share.
+
+Add it to your project with `stet add PATH/TO/THIS/FOLDER you/pfair`, and then:
+
+```stet
+import you/pfair { Rate, Scheduler }
+
+fn main() {
+  var scheduler = Scheduler(workers: 2)
+  video = scheduler.add(Rate(5, 7))
+  _ = scheduler.add(Rate(3, 7))
+  _ = scheduler.add(Rate(6, 7))
+
+  for slot in 0..7 {
+    for worker, task in scheduler.step() {
+      if task is some(id) { Console.print("slot {slot}: worker {worker} runs {id}") }
+    }
+  }
+
+  if scheduler.remove(video) is some(slot) { Console.print("its share is free from slot {slot}") }
+}
+```
+
+| Call | What it does |
+|-|-|
+| `Rate(slots, period)` | Makes a rate. It fails with a `RateError` unless 1 ≤ slots ≤ period ≤ 10^18. |
+| `Scheduler(workers)` | Makes a scheduler with no tasks, at slot 0. |
+| `add(rate)` | Starts a task now, and returns its `TaskId`. If the rate doesn't fit, it fails with `NoRoom`, whose `fits_at` is the slot from which it would, or none if a task has to be removed first. |
+| `step()` | Fills one slot. It returns each worker's task, or none for a worker that's idle. |
+| `remove(id)` | Stops a task at once, and returns the slot from which its share can be reused. It returns none if the task is already gone. |
+| `task(id)` | Returns a task's `rate`, `joined_at` and `runs`, and the `window` of its next piece. |
+| `now()`, `workers()` | Return the slot that the next `step` fills, and the number of workers. |
+
+The package runs nothing itself and reads no clock, so a slot is as long as you like.
+demo/main.stet shows a task that waits for a departing one's share.
+
+## How it works
+A task's work is cut into pieces of one slot. Each has a window, from the first slot in which running
+it wouldn't put the task a whole slot ahead, to the deadline at which it would be a whole slot behind.
+The PD2 rule runs the released pieces with the earliest deadlines. On a tie it prefers a window that
+overlaps the next one, and then the later *group deadline*, which is how far a delay would ripple
+through a task whose rate is 1/2 or more.
+
+A departing task may have run early, at the others' expense, so its share is held back. At a rate of
+1/2 or more, that's until the group deadline of the last piece that it ran. Otherwise it's until that
+piece's deadline, or one slot later if its window overlaps the next.
+
+A step doesn't look at every task. It took about 0.5 µs with 21 tasks on 4 workers, and 4 µs with
+105,000 on 8 (test/scale.stet). Rates are added up exactly, so `add` and freeing a share slow down if
+there are many long, unrelated periods: with 20,000 periods of 18 digits, an `add` averaged 0.2 ms.
+
+## How sure you can be
+**Proved,** for calls that return:
+- No task runs on two workers in one slot.
+- No task gets a whole slot ahead of its share, and the runs that are counted are just the ones that
+  `step` returned.
+- Releases, deadlines and overlaps are the ones described above. A released task sits out only if
+  every worker has a task that PD2 ranks at least as high. The group deadline's value is only tested.
+- A task that runs in two slots in a row stays on its worker. After a pause it goes back to that
+  worker, unless the worker goes to a task that ran there more recently.
+- A refused `add` changes nothing, and adding or removing a task doesn't change another's progress.
+- Each addition, subtraction and comparison of the workers' spare time is exact. That the total is
+  right after any series of arrivals and departures is only tested.
+- The slot that `remove` returns is no earlier than the time at which the task's share has paid for
+  all its runs.
+
+**Checked on every step:** no task falls a whole slot behind. `step` would panic first, and it's proved
+that the check misses no task. That it never has to panic rests on published results, which aren't
+proved here: that PD2 is optimal (Anderson and Srinivasan), and that the departure rule is safe
+(Srinivasan and Anderson).
+
+**Tested:** those two results, on every set that fills 1 to 3 workers with a common period of up to
+9, on random full sets, and on sets that miss a deadline without a tie-breaker or with a share that's
+freed too soon. Picks, refusals and departure times are also compared with a slow model.
