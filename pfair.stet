@@ -48,6 +48,8 @@ pub fn Scheduler.add(edit self, rate: Rate) -> TaskId fails NoRoom {
     identical(self, old self)
   }
 
+  claim identical(@seating, old @seating)
+
   @shares.reserve(rate)
   @roster.add(rate)
 }
@@ -57,6 +59,10 @@ pub fn Scheduler.add(edit self, rate: Rate) -> TaskId fails NoRoom {
 pub fn Scheduler.remove(edit self, id: TaskId) -> Int? {
   claim (result is none) == ((old self).task(id) is none) and @task(id) is none
   claim every other: TaskId { other == id or @task(other) == (old self).task(other) }
+
+  claim every other: TaskId {
+    other == id or @seating.seats.get(other) == (old @seating.seats).get(other)
+  }
 
   // Its share is held back at least until it has paid for every slot that the task ran.
   claim if result is some(free) and (old self).task(id) is some(gone) {
@@ -119,6 +125,10 @@ pub fn Scheduler.step(edit self) -> List<TaskId?> {
     if occupant is some(id) {
       @seating.seats.get(id) == Seat { worker, slot: (old self).now() }
     }
+  }
+
+  claim every id: TaskId {
+    result.has(some(id)) or @seating.seats.get(id) == (old @seating.seats).get(id)
   }
 
   slot = @now()
