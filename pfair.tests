@@ -39,14 +39,35 @@ fn free_after(slots: Int, period: Int, steps: Int) -> Int? {
 }
 
 test free_after {
-  1, 3, 0  => 0  // It never ran.
-  1, 3, 1  => 3  // At its last deadline.
-  1, 3, 3  => 3
-  2, 5, 1  => 4  // One slot later, since its windows overlap.
-  8, 11, 1 => 4  // At its group deadline.
-  8, 11, 3 => 8
-  1, 2, 1  => 2
-  1, 1, 5  => 5
+  1, 3, 0      => 0  // It never ran.
+  1, 3, 1      => 3  // At its last deadline.
+  1, 3, 3      => 3
+  2, 5, 1      => 4  // One slot later, since its windows overlap.
+  8, 11, 1     => 4  // At its group deadline.
+  8, 11, 3     => 8
+  1, 2, 1      => 2
+  1, 1, 5      => 5
+  799, 1000, 1 => 5
+  1, 1001, 1   => 1001
+}
+
+test "a share is held back for just as long, however late its task joined" {
+  start = each(1_000, 100_000)
+  var scheduler = Scheduler(1)
+  for _ in 0..start { _ = scheduler.step() }
+  id = scheduler.add(Rate(4, 5))
+  _ = scheduler.step()
+  expect scheduler.remove(id) == start + 5
+}
+
+test "a share with a long period is given back once, and in full" {
+  var scheduler = Scheduler(1)
+  id = scheduler.add(Rate(1, 1001))
+  for _ in 0..each(0, 1) { _ = scheduler.step() }
+  free_at = scheduler.remove(id) else panic("the task was there")
+  while scheduler.now() < free_at { _ = scheduler.step() }
+  expect scheduler.add(Rate(1, 1)) succeeds
+  expect scheduler.add(Rate(1, 1001)) fails NoRoom { fits_at: none }
 }
 
 test "a removed task stops at once, and its share is reused no sooner than it said" {

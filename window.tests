@@ -28,16 +28,22 @@ fn end_of_forced_run(windows: [Window]) -> Int {
   panic("the last window of a period doesn't overlap the next")
 }
 
+fn check_group_deadlines(slots: Int, period: Int) {
+  windows = first_windows(Rate(slots, period), 2 * slots + 1)
+  for i in 0..2 * slots {
+    expected: Int? = if 2 * slots >= period { end_of_forced_run(windows[i..]) } else { none }
+    expect windows[i].group_deadline == expected
+  }
+}
+
 test "a group deadline is where the forced run ends, for every period up to 40" {
   for period in 1..=40 {
-    for slots in 1..=period {
-      windows = first_windows(Rate(slots, period), 2 * slots + 1)
-      for i in 0..2 * slots {
-        expected: Int? = if 2 * slots >= period { end_of_forced_run(windows[i..]) } else { none }
-        expect windows[i].group_deadline == expected
-      }
-    }
+    for slots in 1..=period { check_group_deadlines(slots, period) }
   }
+}
+
+test "and for long periods, from just under 1/2 to just under 1" {
+  check_group_deadlines(each(499, 501, 667, 799, 983, 997, 999), 1000)
 }
 
 test "the longest period doesn't overflow, even after a long run" {
