@@ -1,7 +1,7 @@
 // A task's progress, and its place in the PD2 order.
 
 import ./rate { Rate }
-import ./window { Window, lag }
+import ./window { Window, caught_up_after, lag }
 
 // Names a task in the scheduler that gave it out, which never gives out the same id again. A task
 // that joined earlier has a lower id.
@@ -39,6 +39,10 @@ pub type Task {
   claim @window.release < @window.deadline
   claim @window.overlaps_next
     == (lag(@rate, @window.deadline - @joined_at, @runs + 2) > -@rate.period)
+  claim (@window.group_deadline is none) == (2 * @rate.slots < @rate.period)
+  claim if @window.group_deadline is some(time) {
+    time == @joined_at + caught_up_after(@rate, @runs + 1)
+  }
 
 // Whether the task is less than one slot from its exact share at this time.
 pub spec fn Task.is_even_at(self, time: Int) -> Bool {

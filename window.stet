@@ -22,6 +22,33 @@ pub spec fn lag(rate: Rate, elapsed: Int, runs: Int) -> Int {
   elapsed * rate.slots - runs * rate.period
 }
 
+// How long after its task joined a piece is due. Pieces are counted from 1.
+pub spec fn due_after(rate: Rate, piece: Int) -> Int {
+  opaque
+
+  require piece >= 0
+  claim lag(rate, result - 1, piece) < 0 <= lag(rate, result, piece)
+
+  (piece * rate.period + rate.slots - 1) / rate.slots
+}
+
+// If a task runs a piece in its last slot, and goes on running in every slot, this is how long
+// after it joined it's first no longer behind.
+pub spec fn caught_up_after(rate: Rate, piece: Int) -> Int {
+  opaque
+
+  require piece >= 0
+
+  spec due = due_after(rate, piece)
+  claim result >= due and lag(rate, result, piece + result - due) <= 0
+  claim result == due or lag(rate, result - 1, piece + result - 1 - due) > 0
+
+  // Each run gains on the share by what the rate leaves of a slot.
+  gain = rate.period - rate.slots
+  deadline = due_after(rate, piece)
+  if gain == 0 { deadline } else { deadline + (lag(rate, deadline, piece) + gain - 1) / gain }
+}
+
 // Returns the window of the next piece of a task that joined at slot `start`, and has run `runs`
 // times.
 pub fn Window.after(rate: Rate, start: Size, runs: Size) -> Window {
@@ -35,31 +62,34 @@ pub fn Window.after(rate: Rate, start: Size, runs: Size) -> Window {
 
   claim result.overlaps_next == (lag(rate, result.deadline - start, runs + 2) > -rate.period)
   claim (result.group_deadline is none) == (2 * rate.slots < rate.period)
-  claim if result.group_deadline is some(time) { time >= result.deadline }
+  claim if result.group_deadline is some(time) { time == start + caught_up_after(rate, runs + 1) }
 
   release = Int(i128(runs) * rate.period / rate.slots)
   end = i128(runs + 1) * rate.period
   deadline = Int(divide_up(end, rate.slots))
+  prove deadline == due_after(rate, runs + 1)
   Window {
     release: start + release,
     deadline: start + deadline,
     overlaps_next: i128(deadline) * rate.slots != end,
-    group_deadline: group_deadline(rate, deadline).map(time => start + time),
+    group_deadline: group_deadline(rate, runs + 1, deadline).map(time => start + time),
   }
 }
 
 // Both times are counted from when the task joined. A run of forced pieces lasts until the task
 // next has a slot off, and its slots off fall due like the pieces of a task with the rest of the
 // worker.
-fn group_deadline(rate: Rate, deadline: Int) -> Int? {
+fn group_deadline(rate: Rate, piece: Int, deadline: Int) -> Int? {
+  proved require piece >= 1 and deadline == due_after(rate, piece)
   claim (result is none) == (2 * rate.slots < rate.period)
-  claim if result is some(time) { time >= deadline }
+  claim if result is some(time) { time == caught_up_after(rate, piece) }
 
   slots_off = rate.period - rate.slots
   if slots_off > rate.slots { return none }
   if slots_off == 0 { return deadline }
 
   off_by_deadline = divide_up(i128(deadline) * slots_off, rate.period)
+  prove off_by_deadline == deadline - piece
   Int(divide_up(off_by_deadline * rate.period, slots_off))
 }
 
