@@ -64,9 +64,10 @@ pub fn Scheduler.remove(edit self, id: TaskId) -> Int? {
     other == id or @seating.seats.get(other) == (old @seating.seats).get(other)
   }
 
-  // Its share is held back at least until it has paid for every slot that the task ran.
+  // Its share is held back for just as long as the departure rule says. By then it has paid for
+  // every slot that the task ran.
   claim if result is some(free) and (old self).task(id) is some(gone) {
-    free >= @now()
+    free == max(@now(), gone.may_leave_at())
       and lag(gone.rate, free - gone.joined_at, gone.runs) >= 0
       and (free == @now() or @shares.held_back.get((free, id)) == gone.rate)
   }

@@ -1,7 +1,7 @@
 // A task's progress, and its place in the PD2 order.
 
 import ./rate { Rate }
-import ./window { Window, caught_up_after, lag }
+import ./window { Window, caught_up_after, due_after, lag }
 
 // Names a task in the scheduler that gave it out, which never gives out the same id again. A task
 // that joined earlier has a lower id.
@@ -80,17 +80,24 @@ pub fn Task.record_run(edit self) {
   @runs += 1
 }
 
+// The departure rule. It's when the task would have caught up, had it run its latest piece in that
+// piece's last slot. For one that has never run, it's when it joined.
+pub spec fn Task.may_leave_at(self) -> Int { @joined_at + caught_up_after(@rate, @runs) }
+
 // Returns the time until which the task's share has to be held back if it stops running. Its last
 // run may have been early, and have put off others' work on the strength of the slots that it would
 // sit out afterward. This is the rule of Srinivasan and Anderson's "Fair scheduling of dynamic task
 // systems on multiprocessors". A piece that never ran delayed nobody, so it doesn't count.
 pub fn Task.share_needed_until(self) -> Int {
+  claim result == @may_leave_at()
+
   // By then its share has paid for every slot that it ran.
   claim lag(@rate, result - @joined_at, @runs) >= 0
 
   if @runs == 0 { return @joined_at }
 
   last = Window.after(@rate, @joined_at, @runs - 1)
+  prove last.deadline == @joined_at + due_after(@rate, @runs)
   last.group_deadline else if last.overlaps_next { last.deadline + 1 } else { last.deadline }
 }
 

@@ -42,6 +42,7 @@ pub spec fn caught_up_after(rate: Rate, piece: Int) -> Int {
   spec due = due_after(rate, piece)
   claim result >= due and lag(rate, result, piece + result - due) <= 0
   claim result == due or lag(rate, result - 1, piece + result - 1 - due) > 0
+  claim if 2 * rate.slots < rate.period { result <= due + 1 }
 
   // Each run gains on the share by what the rate leaves of a slot.
   gain = rate.period - rate.slots
