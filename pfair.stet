@@ -4,10 +4,11 @@
 pub module
 
 import ./rate
-import ./roster { Roster }
+import ./roster { Roster, load, load_scales, runs_keep_load }
 import ./seating { Seat, Seating, has_nobody_twice, is_only_moved_for_cause }
-import ./shares { Shares }
+import ./shares { Shares, total_at, total_at_bounds }
 import ./task { goes_first }
+import ./ticks { becomes_whole, is_whole }
 import ./window { lag }
 
 pub type NoRoom = shares.NoRoom
@@ -22,8 +23,29 @@ pub type Scheduler { roster: Roster, shares: Shares, seating: Seating }
   // No task is ever a whole slot from its exact share.
   claim @roster.is_even()
   claim every _, seat in @seating.seats { seat.slot < @roster.now }
+  // The spare time is the workers', less the tasks' rates and the shares that are held back.
+  claim every _, task in @roster.tasks { is_whole(task.rate, @shares.ledger.scale) }
+  claim @shares.ledger.unused
+    == @seating.workers * @shares.ledger.scale - load(@roster.tasks, @shares.ledger.scale)
+  // A share is only held back for a task that has left, and until a later slot.
+  claim every entry in @shares.held_back.entries() {
+    entry.key.0 > @roster.now
+      and entry.key.1 < @roster.next_id
+      and not @roster.tasks.has(entry.key.1)
+  }
+
+// Whether the tasks' rates, the shares that are still held back at this slot and one more rate add
+// up to no more than the workers.
+spec fn Scheduler.has_room_at(self, slot: Int, rate: Rate) -> Bool {
+  scale = @shares.ledger.scale
+  taken = load(@roster.tasks, scale) + total_at(@shares.held_back.entries(), slot, scale)
+  taken * rate.period + rate.slots * scale <= @seating.workers * scale * rate.period
+}
 
 pub fn Scheduler.new(workers: Size) -> Scheduler {
+  claim result.workers() == workers and result.now() == 0
+  claim result.roster.tasks.is_empty() and result.shares.held_back.entries().size == 0
+
   Scheduler { roster: Roster(), shares: Shares(workers), seating: Seating(workers) }
 }
 
@@ -49,7 +71,20 @@ pub fn Scheduler.add(edit self, rate: Rate) -> TaskId fails NoRoom {
   }
 
   claim identical(@seating, old @seating)
+  claim identical(@shares.held_back, old @shares.held_back) and @now() == (old self).now()
 
+  // A task is accepted exactly when its rate fits, and a refusal says from which slot it would.
+  claim succeeds == (old self).has_room_at(old @roster.now, rate)
+  claim if fails NoRoom { fits_at } {
+    every slot: Int {
+      @has_room_at(slot, rate) == (fits_at is some(first) and slot >= first)
+    }
+  }
+
+  spec scale = @shares.ledger.scale
+  proof total_at_bounds(@shares.held_back.entries(), @roster.now, scale)
+  proof load_scales(@roster.tasks, scale, rate.period)
+  proof becomes_whole(rate, scale)
   @shares.reserve(rate)
   @roster.add(rate)
 }
@@ -64,6 +99,11 @@ pub fn Scheduler.remove(edit self, id: TaskId) -> Int? {
     other == id or @seating.seats.get(other) == (old @seating.seats).get(other)
   }
 
+  claim @now() == (old self).now() and @workers() == (old self).workers()
+  claim every key: (Int, TaskId) {
+    key.1 == id or @shares.held_back.get(key) == (old @shares.held_back).get(key)
+  }
+
   // Its share is held back for just as long as the departure rule says. By then it has paid for
   // every slot that the task ran.
   claim if result is some(free) and (old self).task(id) is some(gone) {
@@ -74,9 +114,9 @@ pub fn Scheduler.remove(edit self, id: TaskId) -> Int? {
 
   departing = try @roster.remove(id)
   @seating.forget(id)
-  free_at = max(@now(), departing.share_needed_until())
+  free_at = max(@roster.now, departing.share_needed_until())
   @shares.hold_back(id, departing.rate, until: free_at)
-  @shares.free_due(@now())
+  @shares.free_due(@roster.now)
   free_at
 }
 
@@ -86,6 +126,12 @@ pub fn Scheduler.step(edit self) -> List<TaskId?> {
   claim result.size == @workers() and @workers() == (old self).workers()
   claim @now() == (old self).now() + 1
   claim has_nobody_twice(result)
+
+  // A share that's held back is freed at its slot, and not before.
+  claim every key: (Int, TaskId) {
+    @shares.held_back.get(key)
+      == if key.0 > @now() { (old @shares.held_back).get(key) } else { none }
+  }
 
   // The tasks that are given a worker are just the ones whose runs are counted.
   claim every id: TaskId {
@@ -134,6 +180,7 @@ pub fn Scheduler.step(edit self) -> List<TaskId?> {
 
   slot = @now()
   picks = @roster.run_slot(@workers())
-  @shares.free_due(@now())
+  proof runs_keep_load(@roster.tasks, old @roster.tasks, picks, @shares.ledger.scale)
+  @shares.free_due(@roster.now)
   @seating.place(picks, slot)
 }

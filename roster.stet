@@ -1,14 +1,17 @@
 // Decides which tasks run in each slot. It leaves it to its caller to see that their rates fit.
 
+part proofs/roster
+
 import sorted { SortedMap }
 import ./rate { Rate }
 import ./task { Rank, Task, TaskId, are_distinct, stays_even }
+import ./ticks { is_whole, stays_whole, ticks }
 
 // Each task is in one of the two queues, so a slot never has to look at all the tasks.
 pub type Roster {
   pub readonly now: Size = 0,
   pub readonly tasks: Map<TaskId, Task> = Map(),
-  next_id: TaskId = TaskId.first(),
+  pub readonly next_id: TaskId = TaskId.first(),
 
   // By the release of the task's next piece.
   waiting: SortedMap<(Int, TaskId), ()> = SortedMap.new(),
@@ -34,6 +37,11 @@ pub spec fn Roster.is_even(self) -> Bool {
   every _, task in @tasks { task.is_even_at(@now) }
 }
 
+// The ticks of each slot that the tasks' rates add up to.
+pub spec fn load(tasks: Map<TaskId, Task>, scale: Int) -> Int {
+  tasks.entry_list().sum(entry => ticks(entry.value.rate, scale))
+}
+
 pub fn Roster.new() -> Roster {
   claim result.now == 0 and result.tasks.is_empty()
 
@@ -42,6 +50,7 @@ pub fn Roster.new() -> Roster {
 
 pub fn Roster.add(edit self, rate: Rate) -> TaskId {
   claim @now == old @now and not (old @tasks).has(result)
+  claim result == old @next_id and result < @next_id
   claim @tasks.get(result) is some(added)
     and added.rate == rate
     and added.joined_at == @now
@@ -73,7 +82,8 @@ pub fn Roster.remove(edit self, id: TaskId) -> Task? {
 
 // Picks the tasks for the current slot, most urgent first, and moves on to the next slot.
 pub fn Roster.run_slot(edit self, workers: Size) -> List<TaskId> {
-  claim @now == old @now + 1
+  claim @now == old @now + 1 and @next_id == old @next_id
+  claim keeps_order(@tasks, old @tasks)
   claim result.size <= workers and are_distinct(result)
   claim are_most_urgent(result, old @tasks, old @now, workers)
   claim counts_runs(@tasks, old @tasks, result)
@@ -116,14 +126,14 @@ fn Roster.release_pieces(edit self) {
 
 fn Roster.run_most_urgent(edit self, workers: Size) -> List<TaskId> {
   claim @now == old @now and result.size <= workers and are_distinct(result)
-  claim counts_runs(@tasks, old @tasks, result)
+  claim counts_runs(@tasks, old @tasks, result) and keeps_order(@tasks, old @tasks)
   claim took_least(result, self, old self)
   claim result.size == workers or @ready.entries().size == 0
 
   var picks = List<TaskId>()
   while picks.size < workers {
     invariant @now == old @now and picks.size <= workers and are_distinct(picks)
-    invariant counts_runs(@tasks, old @tasks, picks)
+    invariant counts_runs(@tasks, old @tasks, picks) and keeps_order(@tasks, old @tasks)
     invariant took_least(picks, self, old self)
 
     picks.push(@run_first() else break)
@@ -135,7 +145,7 @@ fn Roster.run_most_urgent(edit self, workers: Size) -> List<TaskId> {
 // A task that runs goes back to waiting even if its next piece has already been released, which is
 // what keeps it from being picked twice.
 fn Roster.run_first(edit self) -> TaskId? {
-  claim @now == old @now
+  claim @now == old @now and keeps_order(@tasks, old @tasks)
   claim if result is some(id) {
     (old @tasks).get(id) is some(before)
       and @tasks.get(id) is some(after)
@@ -192,6 +202,13 @@ pub spec fn counts_runs(
       after.get(id) == before.get(id)
     }
   }
+}
+
+// Whether the maps list the same ids in the same order, so that their sums can be compared term by
+// term.
+pub spec fn keeps_order(after: Map<TaskId, Task>, before: Map<TaskId, Task>) -> Bool {
+  after.entry_list().size == before.entry_list().size
+    and every i, entry in before.entry_list() { after.entry_list()[i].key == entry.key }
 }
 
 // Whether the picks came from the front of the ready queue, and the rest are still in it.

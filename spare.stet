@@ -2,12 +2,20 @@
 // fraction that no Int can hold, and rounding it would either overload the workers or turn away a
 // task that fits.
 
+part proofs/spare
+
 import big { Integer }
 import ./rate { Rate }
+import ./ticks { is_whole, ticks }
 
 // A number of workers. It's kept in lowest terms, so tasks that have left don't make it longer.
 pub type Spare { pub readonly numerator: Integer, pub readonly denominator: Integer }
   claim @numerator.value() >= 0 and @denominator.value() > 0
+
+// Whether it's exactly `count` ticks in each slot.
+pub spec fn Spare.amounts_to(self, count: Int, scale: Int) -> Bool {
+  scale > 0 and @numerator.value() * scale == count * @denominator.value()
+}
 
 pub fn Spare.new(workers: Size) -> Spare {
   claim result.numerator.value() == workers and result.denominator.value() == 1

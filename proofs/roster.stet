@@ -1,0 +1,37 @@
+// Lemmas about the total of the tasks' rates.
+
+part of roster
+
+pub proof fn load_scales(tasks: Map<TaskId, Task>, scale: Int, factor: Int) {
+  require factor > 0, every _, task in tasks { is_whole(task.rate, scale) }
+  claim every _, task in tasks { is_whole(task.rate, scale * factor) }
+  claim load(tasks, scale * factor) == factor * load(tasks, scale)
+
+  prove every entry in tasks.entry_list() {
+    is_whole(entry.value.rate, scale * factor)
+      and ticks(entry.value.rate, scale * factor) == factor * ticks(entry.value.rate, scale)
+  } by {
+    stays_whole(entry.value.rate, scale, factor)
+  }
+
+  sum_scaled(
+    tasks.entry_list(),
+    factor,
+    entry => ticks(entry.value.rate, scale),
+    entry => ticks(entry.value.rate, scale * factor),
+  )
+}
+
+pub proof fn runs_keep_load(
+  after: Map<TaskId, Task>,
+  before: Map<TaskId, Task>,
+  picks: [TaskId],
+  scale: Int,
+) {
+  require counts_runs(after, before, picks), keeps_order(after, before)
+  claim load(after, scale) == load(before, scale)
+
+  prove every i, entry in before.entry_list() {
+    after.entry_list()[i].value.rate == entry.value.rate
+  }
+}
