@@ -42,6 +42,11 @@ pub spec fn load(tasks: Map<TaskId, Task>, scale: Int) -> Int {
   tasks.entry_list().sum(entry => ticks(entry.value.rate, scale))
 }
 
+// How many of the tasks have to run in this slot.
+pub spec fn due_count(tasks: Map<TaskId, Task>, slot: Int) -> Int {
+  tasks.entry_list().count(entry => entry.value.window.deadline <= slot + 1)
+}
+
 pub fn Roster.new() -> Roster {
   claim result.now == 0 and result.tasks.is_empty()
 

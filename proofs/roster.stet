@@ -1,4 +1,4 @@
-// Lemmas about the total of the tasks' rates.
+// Lemmas that count the tasks, and add up their rates.
 
 part of roster
 
@@ -34,4 +34,24 @@ pub proof fn runs_keep_load(
   prove every i, entry in before.entry_list() {
     after.entry_list()[i].value.rate == entry.value.rate
   }
+}
+
+// If some different tasks all pass a test, then at least that many do.
+pub proof fn picks_are_counted(
+  picks: [TaskId],
+  tasks: Map<TaskId, Task>,
+  passes: fn(MapEntry<TaskId, Task>) -> Bool,
+) {
+  require are_distinct(picks)
+  require every pick in picks {
+    tasks.get(pick) is some(task) and passes(MapEntry { key: pick, value: task })
+  }
+
+  claim picks.size <= tasks.entry_list().count(passes)
+
+  pigeonhole(
+    picks,
+    pick => MapEntry { key: pick, value: tasks[pick] },
+    tasks.entry_list().filter(passes),
+  )
 }
