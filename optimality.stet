@@ -12,12 +12,13 @@
 
 import ./backlog {
   Cutoff, backlog, backlog_clears, backlog_follows_runs, cutoff_follows_ranks, due_piece_is_backlog,
-  held_backlog, held_backlog_moves_on, held_share_is_not_due,
+  held_backlog, held_backlog_moves_on, held_share_is_not_due, joins_without_backlog,
+  leaves_without_backlog,
 }
 import ./roster { are_most_urgent, counts_runs, due_count, keeps_order, load }
 import ./shares { Held, total }
 import ./task { Task, TaskId, are_distinct }
-import ./ticks { is_whole, stays_whole, tick_size, ticks }
+import ./ticks { becomes_whole, is_whole, stays_whole, tick_size, ticks }
 
 // The parts of a scheduler that this proof is about.
 pub spec data Books {
@@ -29,6 +30,8 @@ pub spec data Books {
 }
 
 pub spec fn Books.is_on_track(self) -> Bool {
+  opaque
+
   every cutoff: Cutoff {
     if cutoff.is_after(@now) { @tasks_backlog(cutoff) + @shares_backlog(cutoff) <= 0 }
   }
@@ -226,4 +229,96 @@ proof fn shares_move_on(after: Books, before: Books, cutoff: Cutoff) {
 proof fn freeing_keeps_backlog(held: [Held], now: Int, cutoff: Cutoff, scale: Int) {
   claim held.filter(entry => entry.key.0 > now).sum(entry => held_ticks(entry, now, cutoff, scale))
     == held.sum(entry => held_ticks(entry, now, cutoff, scale))
+}
+
+pub proof fn join_stays_on_track(after: Books, before: Books, id: TaskId, task: Task) {
+  require before.is_sound(), task.runs == 0, task.joined_at == before.now
+  require after.now == before.now, after.held == before.held
+  require after.scale == before.scale * task.rate.period
+  require after.tasks.entry_list()
+    == before.tasks.entry_list() + [MapEntry { key: id, value: task }]
+  claim after.is_on_track()
+
+  finer = Books { ..before, scale: after.scale }
+  becomes_whole(task.rate, before.scale)
+  prove every cutoff: Cutoff {
+    if cutoff.is_after(after.now) {
+      after.tasks_backlog(cutoff) + after.shares_backlog(cutoff) <= 0
+    }
+  } by {
+    backlog_scales(finer, before, task.rate.period, cutoff)
+    joins_without_backlog(task, cutoff)
+    prove before.tasks_backlog(cutoff) + before.shares_backlog(cutoff) <= 0
+    prove finer.tasks_backlog(cutoff) + finer.shares_backlog(cutoff) <= 0
+    prove after.tasks_backlog(cutoff) <= finer.tasks_backlog(cutoff)
+  }
+}
+
+proof fn backlog_scales(finer: Books, books: Books, factor: Int, cutoff: Cutoff) {
+  require books.is_sound(),
+    factor > 0,
+    identical(finer, Books { ..books, scale: books.scale * factor })
+  claim finer.tasks_backlog(cutoff) == factor * books.tasks_backlog(cutoff)
+  claim finer.shares_backlog(cutoff) == factor * books.shares_backlog(cutoff)
+
+  (now, scale) = (books.now, books.scale)
+  prove every entry in books.tasks.entry_list() {
+    task_ticks(entry.value, now, cutoff, finer.scale)
+      == factor * task_ticks(entry.value, now, cutoff, scale)
+  } by {
+    stays_whole(entry.value.rate, scale, factor)
+  }
+
+  prove every entry in books.held {
+    held_ticks(entry, now, cutoff, finer.scale) == factor * held_ticks(entry, now, cutoff, scale)
+  } by {
+    stays_whole(entry.value, scale, factor)
+  }
+
+  sum_scaled(
+    books.tasks.entry_list(),
+    factor,
+    entry => task_ticks(entry.value, now, cutoff, scale),
+    entry => task_ticks(entry.value, now, cutoff, finer.scale),
+  )
+  sum_scaled(
+    books.held,
+    factor,
+    entry => held_ticks(entry, now, cutoff, scale),
+    entry => held_ticks(entry, now, cutoff, finer.scale),
+  )
+}
+
+// `held` is the shares that are held back, with the departing task's, before any is freed.
+pub proof fn departure_stays_on_track(after: Books, before: Books, held: [Held], share: Held) {
+  require before.is_sound(), after.now == before.now, after.scale == before.scale
+  require before.tasks.get(share.key.1) is some(task)
+    and share.value == task.rate
+    and share.key.0 == max(before.now, task.may_leave_at())
+  require after.tasks.entry_list() == map_without_key(before.tasks.entry_list(), share.key.1)
+  require is_permutation(held, before.held + [share])
+  require after.held == held.filter(entry => entry.key.0 > after.now)
+  claim after.is_on_track()
+
+  (now, scale, task) = (before.now, before.scale, before.tasks[share.key.1])
+  prove every cutoff: Cutoff {
+    if cutoff.is_after(now) {
+      after.tasks_backlog(cutoff) + after.shares_backlog(cutoff) <= 0
+    }
+  } by {
+    leaves_without_backlog(task, now, cutoff)
+    freeing_keeps_backlog(held, now, cutoff, scale)
+    permutation_sum(held, before.held + [share], entry => held_ticks(entry, now, cutoff, scale))
+    map_sum_without(
+      before.tasks.entry_list(),
+      share.key.1,
+      entry => task_ticks(entry.value, now, cutoff, scale),
+    )
+    prove after.tasks_backlog(cutoff)
+      == before.tasks_backlog(cutoff) - task_ticks(task, now, cutoff, scale)
+    prove after.shares_backlog(cutoff)
+      == before.shares_backlog(cutoff) + held_ticks(share, now, cutoff, scale)
+    prove held_ticks(share, now, cutoff, scale) <= task_ticks(task, now, cutoff, scale)
+    prove before.tasks_backlog(cutoff) + before.shares_backlog(cutoff) <= 0
+  }
 }

@@ -3,10 +3,14 @@
 
 pub module
 
+import sorted { Entry }
+import ./optimality {
+  Books, departure_stays_on_track, few_are_due, join_stays_on_track, slot_stays_on_track,
+}
 import ./rate
 import ./roster { Roster, load, load_scales, runs_keep_load }
 import ./seating { Seat, Seating, has_nobody_twice, is_only_moved_for_cause }
-import ./shares { Shares, total_at, total_at_bounds }
+import ./shares { Shares, spare_is_not_negative, total_at, total_at_bounds }
 import ./task { goes_first }
 import ./ticks { becomes_whole, is_whole }
 import ./window { lag }
@@ -33,6 +37,8 @@ pub type Scheduler { roster: Roster, shares: Shares, seating: Seating }
       and entry.key.1 < @roster.next_id
       and not @roster.tasks.has(entry.key.1)
   }
+  // PD2 can go on meeting every deadline from here.
+  claim @books().is_on_track()
 
 // Whether the tasks' rates, the shares that are still held back at this slot and one more rate add
 // up to no more than the workers.
@@ -85,8 +91,12 @@ pub fn Scheduler.add(edit self, rate: Rate) -> TaskId fails NoRoom {
   proof total_at_bounds(@shares.held_back.entries(), @roster.now, scale)
   proof load_scales(@roster.tasks, scale, rate.period)
   proof becomes_whole(rate, scale)
+  spec before = @books()
+  proof books_are_sound(self)
   @shares.reserve(rate)
-  @roster.add(rate)
+  id = @roster.add(rate)
+  proof join_stays_on_track(@books(), before, id, @roster.tasks[id])
+  id
 }
 
 // Stops a task at once, and returns the slot from which its share can be reused, which may be now.
@@ -112,11 +122,19 @@ pub fn Scheduler.remove(edit self, id: TaskId) -> Int? {
       and (free == @now() or @shares.held_back.get((free, id)) == gone.rate)
   }
 
+  spec before = @books()
+  proof books_are_sound(self)
   departing = try @roster.remove(id)
   @seating.forget(id)
   free_at = max(@roster.now, departing.share_needed_until())
   @shares.hold_back(id, departing.rate, until: free_at)
+  spec held = @shares.held_back.entries()
   @shares.free_due(@roster.now)
+  proof departure_stays_on_track(@books(), before, held, Entry {
+    key: (free_at, id),
+    value: departing.rate,
+  })
+
   free_at
 }
 
@@ -178,9 +196,29 @@ pub fn Scheduler.step(edit self) -> List<TaskId?> {
     result.has(some(id)) or @seating.seats.get(id) == (old @seating.seats).get(id)
   }
 
+  spec before = @books()
+  proof books_are_sound(self)
+  proof few_are_due(before)
   slot = @now()
   picks = @roster.run_slot(@workers())
   proof runs_keep_load(@roster.tasks, old @roster.tasks, picks, @shares.ledger.scale)
   @shares.free_due(@roster.now)
+  proof slot_stays_on_track(@books(), before, picks)
   @seating.place(picks, slot)
+}
+
+spec fn Scheduler.books(self) -> Books {
+  Books {
+    now: @roster.now,
+    workers: @seating.workers,
+    tasks: @roster.tasks,
+    held: @shares.held_back.entries(),
+    scale: @shares.ledger.scale,
+  }
+}
+
+proof fn books_are_sound(scheduler: Scheduler) {
+  claim scheduler.books().is_sound()
+
+  spare_is_not_negative(scheduler.shares)
 }

@@ -56,6 +56,8 @@ pub fn Roster.new() -> Roster {
 pub fn Roster.add(edit self, rate: Rate) -> TaskId {
   claim @now == old @now and not (old @tasks).has(result)
   claim result == old @next_id and result < @next_id
+  claim @tasks.entry_list()
+    == (old @tasks).entry_list() + [MapEntry { key: result, value: @tasks[result] }]
   claim @tasks.get(result) is some(added)
     and added.rate == rate
     and added.joined_at == @now
@@ -76,6 +78,7 @@ pub fn Roster.add(edit self, rate: Rate) -> TaskId {
 
 pub fn Roster.remove(edit self, id: TaskId) -> Task? {
   claim @now == old @now and result == (old @tasks).get(id) and not @tasks.has(id)
+  claim @tasks.entry_list() == map_without_key((old @tasks).entry_list(), id)
   claim every other: TaskId { other == id or @tasks.get(other) == (old @tasks).get(other) }
   claim if (old self).is_even() { @is_even() }
 
@@ -87,6 +90,7 @@ pub fn Roster.remove(edit self, id: TaskId) -> Task? {
 
 // Picks the tasks for the current slot, most urgent first, and moves on to the next slot.
 pub fn Roster.run_slot(edit self, workers: Size) -> List<TaskId> {
+  proved require due_count(@tasks, @now) <= workers
   claim @now == old @now + 1 and @next_id == old @next_id
   claim keeps_order(@tasks, old @tasks)
   claim result.size <= workers and are_distinct(result)
@@ -97,9 +101,11 @@ pub fn Roster.run_slot(edit self, workers: Size) -> List<TaskId> {
   @release_pieces()
   picks = @run_most_urgent(workers)
   @now += 1
+  proof due_tasks_are_picked(picks, old @tasks, old @now, workers)
 
-  // PD2 is known to meet every deadline when the rates fit, so only a bug could get here.
+  // This is proved not to happen. It's here for tests and builds that don't wait for the proofs.
   if @ready.first() is some(entry) and entry.key.deadline <= @now {
+    prove false
     panic("a task has fallen a whole slot behind")
   }
 

@@ -55,3 +55,11 @@ pub proof fn picks_are_counted(
     tasks.entry_list().filter(passes),
   )
 }
+
+proof fn due_tasks_are_picked(picks: [TaskId], tasks: Map<TaskId, Task>, slot: Int, workers: Int) {
+  require due_count(tasks, slot) <= workers
+  require are_distinct(picks), are_most_urgent(picks, tasks, slot, workers)
+  claim every id, task in tasks { picks.has(id) or task.window.deadline > slot + 1 } by {
+    picks_are_counted(picks + [id], tasks, entry => entry.value.window.deadline <= slot + 1)
+  }
+}

@@ -74,3 +74,8 @@ proof fn room_never_comes(shares: Shares, rate: Rate) {
     total_at_bounds(shares.held_back.entries(), slot, shares.ledger.scale)
   }
 }
+
+pub proof fn spare_is_not_negative(shares: Shares) {
+  claim shares.ledger.scale > 0
+    and total(shares.held_back.entries(), shares.ledger.scale) <= shares.ledger.unused
+}
