@@ -3,6 +3,8 @@
 
 pub module
 
+must only panic explicitly
+
 import sorted { Entry }
 import ./optimality {
   Books, departure_stays_on_track, few_are_due, join_stays_on_track, slot_stays_on_track,
@@ -65,6 +67,7 @@ pub fn Scheduler.task(self, id: TaskId) -> Task? { @roster.tasks.get(id) }
 
 // Adds a task, whose share is counted from now. If it doesn't fit, nothing changes.
 pub fn Scheduler.add(edit self, rate: Rate) -> TaskId fails NoRoom {
+  claim terminates
   claim if succeeds {
     (old self).task(result) is none
       and @task(result) is some(added)
@@ -102,6 +105,7 @@ pub fn Scheduler.add(edit self, rate: Rate) -> TaskId fails NoRoom {
 // Stops a task at once, and returns the slot from which its share can be reused, which may be now.
 // Returns none if the task has already been removed.
 pub fn Scheduler.remove(edit self, id: TaskId) -> Int? {
+  claim terminates
   claim (result is none) == ((old self).task(id) is none) and @task(id) is none
   claim every other: TaskId { other == id or @task(other) == (old self).task(other) }
 
@@ -141,6 +145,7 @@ pub fn Scheduler.remove(edit self, id: TaskId) -> Int? {
 // Fills the current slot and moves on to the next. The result has an item for each worker, which is
 // the task that it should run, or none if it's idle.
 pub fn Scheduler.step(edit self) -> List<TaskId?> {
+  claim terminates
   claim result.size == @workers() and @workers() == (old self).workers()
   claim @now() == (old self).now() + 1
   claim has_nobody_twice(result)

@@ -4,8 +4,9 @@ part proofs/roster
 
 import sorted { SortedMap }
 import ./rate { Rate }
-import ./task { Rank, Task, TaskId, are_distinct, stays_even }
+import ./task { Rank, Task, TaskId, are_distinct, out_of_numbers, stays_even }
 import ./ticks { is_whole, stays_whole, ticks }
+import ./window { max_count }
 
 // Each task is in one of the two queues, so a slot never has to look at all the tasks.
 pub type Roster {
@@ -98,16 +99,15 @@ pub fn Roster.run_slot(edit self, workers: Size) -> List<TaskId> {
   claim counts_runs(@tasks, old @tasks, result)
   claim if (old self).is_even() { @is_even() }
 
+  if @now == max_count { out_of_numbers() }
   @release_pieces()
   picks = @run_most_urgent(workers)
   @now += 1
   proof due_tasks_are_picked(picks, old @tasks, old @now, workers)
 
-  // This is proved not to happen. It's here for tests and builds that don't wait for the proofs.
-  if @ready.first() is some(entry) and entry.key.deadline <= @now {
-    prove false
-    panic("a task has fallen a whole slot behind")
-  }
+  // No task has fallen a whole slot behind. That's proved, and checked here too for the sake of
+  // tests.
+  if @ready.first() is some(entry) and entry.key.deadline <= @now { never }
 
   // A task that sat out is either still waiting, or due no sooner than the one just checked.
   prove every id, task in old @tasks { picks.has(id) or @now < task.window.deadline }
@@ -128,14 +128,16 @@ fn Roster.release_pieces(edit self) {
 
   while @waiting.first() is some(entry) and entry.key.0 <= @now {
     invariant identical(@tasks, old @tasks) and @now == old @now
+    decreases @waiting.size
 
-    id = entry.key.1
-    _ = @waiting.pop_first()
+    released = @waiting.pop_first() else never
+    id = released.key.1
     _ = @ready.put(Rank.of(id, @tasks[id].window), ())
   }
 }
 
 fn Roster.run_most_urgent(edit self, workers: Size) -> List<TaskId> {
+  proved require @now < max_count
   claim @now == old @now and result.size <= workers and are_distinct(result)
   claim counts_runs(@tasks, old @tasks, result) and keeps_order(@tasks, old @tasks)
   claim took_least(result, self, old self)
@@ -156,6 +158,7 @@ fn Roster.run_most_urgent(edit self, workers: Size) -> List<TaskId> {
 // A task that runs goes back to waiting even if its next piece has already been released, which is
 // what keeps it from being picked twice.
 fn Roster.run_first(edit self) -> TaskId? {
+  proved require @now < max_count
   claim @now == old @now and keeps_order(@tasks, old @tasks)
   claim if result is some(id) {
     (old @tasks).get(id) is some(before)

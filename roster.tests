@@ -1,5 +1,6 @@
 import sim
 import tasks
+import ./rate { max_period }
 
 // Returns the numbers of the tasks that are picked in each of the first slots.
 fn first_picks(workers: Size, rates: [Rate], slots: Size) -> List<List<Size>> {
@@ -33,4 +34,18 @@ test "if PD2 has no preference, the task that joined first goes first" {
 test "an overloaded roster stops, and doesn't let a task drift" {
   sim.allow_panics(1)
   expect tasks.isolated(() => first_picks(1, [Rate(2, 3), Rate(2, 3)], 3)) fails _
+}
+
+test "the last slots are like any others, and the one after them is refused" {
+  sim.allow_panics(1)
+  var roster = Roster { now: max_count - 2 }
+  rare = roster.add(Rate(1, max_period))
+  busy = roster.add(Rate(max_period - 1, max_period))
+  expect roster.run_slot(1) == [busy] and roster.run_slot(1) == [busy]
+  expect roster.remove(rare)?.window.deadline == max_count - 2 + max_period
+  expect roster.remove(busy)?.share_needed_until() == max_count - 2 + max_period
+  expect tasks.isolated(() => {
+    var last = copy roster
+    last.run_slot(1)
+  }) fails _
 }

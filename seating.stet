@@ -9,6 +9,7 @@ pub type Seating { pub readonly workers: Size, pub readonly seats: Map<TaskId, S
   claim every a, seat in @seats {
     every b, other in @seats { a == b or seat != other }
   }
+  claim every _, seat in @seats { seat.worker < @workers }
 
 pub fn Seating.new(workers: Size) -> Seating { Seating { workers, seats: Map() } }
 
@@ -70,7 +71,7 @@ fn Seating.returning(self, picks: [TaskId]) -> List<TaskId?> {
 
 // The picks that are new, or whose worker was taken, get the free workers in order.
 fn Seating.seat_the_rest(self, edit placed: List<TaskId?>, picks: [TaskId]) {
-  proved require are_distinct(picks)
+  proved require are_distinct(picks) and picks.size <= @workers and placed.size == @workers
   proved require every worker, occupant in placed {
     if occupant is some(id) { picks.has(id) and @seats.get(id)?.worker == worker }
   }
@@ -89,9 +90,32 @@ fn Seating.seat_the_rest(self, edit placed: List<TaskId?>, picks: [TaskId]) {
       occupant == (old placed)[w] or (occupant is some(other) and picks[..at].has(other))
     }
 
+    invariant has_nobody_twice(placed)
+    invariant worker <= placed.size and every w in 0..worker { placed[w] is not none }
+
     if @seats.get(id) is some(seat) and placed[seat.worker] == id { continue }
-    while placed[worker] is not none { worker += 1 }
+    proof a_worker_is_free(placed, picks, id)
+    while placed[worker] is not none {
+      invariant worker < placed.size and every w in 0..worker { placed[w] is not none }
+
+      worker += 1
+    }
+
     placed[worker] = id
+  }
+}
+
+proof fn a_worker_is_free(placed: [TaskId?], picks: [TaskId], unplaced: TaskId) {
+  require picks.size <= placed.size, has_nobody_twice(placed)
+  require picks.has(unplaced), not placed.has(some(unplaced))
+  require every occupant in placed {
+    if occupant is some(id) { picks.has(id) }
+  }
+
+  claim placed.has(none)
+
+  if not placed.has(none) {
+    pigeonhole(placed, occupant => occupant else unplaced, picks)
   }
 }
 

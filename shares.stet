@@ -173,11 +173,12 @@ pub fn Shares.free_due(edit self, now: Size) {
     invariant @ledger == old @ledger
     invariant @held_back.entries().filter(held => held.key.0 > now)
       == (old @held_back).entries().filter(held => held.key.0 > now)
+    decreases @held_back.size
 
     spec (before, scale) = (@spare, @ledger.scale)
     spec free = @ledger.unused - total(@held_back.entries(), scale)
-    @spare = @spare.plus(entry.value)
-    proof plus_in_ticks(@spare, before, free, scale, entry.value)
-    _ = @held_back.pop_first()
+    freed = @held_back.pop_first() else never
+    @spare = @spare.plus(freed.value)
+    proof plus_in_ticks(@spare, before, free, scale, freed.value)
   }
 }

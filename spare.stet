@@ -72,7 +72,7 @@ fn cancel(large: Integer, small: Int) -> (Integer, Int, Int) {
   claim result.0.value() * result.2 == large.value() and result.1 * result.2 == small
 
   division = divide(large, small)
-  remainder = division.remainder.to_int() else panic("a remainder is below its divisor")
+  remainder = division.remainder.to_int() else never
   divisor = small.gcd(remainder)
   spec times = division.quotient.value() * (small / divisor) + remainder / divisor
   prove large.value() == times * divisor
@@ -82,5 +82,5 @@ fn cancel(large: Integer, small: Int) -> (Integer, Int, Int) {
 fn divide(large: Integer, small: Int) -> big.Division {
   require small > 0
 
-  large.div_rem_floor(Integer.from_int(small)) else panic("the divisor isn't 0")
+  large.div_rem_floor(Integer.from_int(small)) else never
 }

@@ -1,7 +1,7 @@
 // A task's progress, and its place in the PD2 order.
 
 import ./rate { Rate }
-import ./window { Window, caught_up_after, due_after, lag }
+import ./window { Window, caught_up_after, could_have_run, due_after, lag, max_count }
 
 // Names a task in the scheduler that gave it out, which never gives out the same id again. A task
 // that joined earlier has a lower id.
@@ -15,7 +15,13 @@ pub TaskId is Shown {
 
 pub fn TaskId.first() -> TaskId { TaskId { number: 0 } }
 
-pub fn TaskId.next(self) -> TaskId { TaskId { number: @number + 1 } }
+pub fn TaskId.next(self) -> TaskId {
+  if @number == max_count { out_of_numbers() }
+  TaskId { number: @number + 1 }
+}
+
+// At a slot or a new task every nanosecond, this would take two years.
+pub fn out_of_numbers() -> never { panic("slots and ids are only counted up to 2^56") }
 
 pub spec fn are_distinct(ids: [TaskId]) -> Bool {
   every i in 0..ids.size {
@@ -30,7 +36,7 @@ pub type Task {
 
   // When its next piece may run.
   pub readonly window: Window,
-}
+} where could_have_run(rate, runs)
   // Running in the window, and only there, keeps it within a slot of its share.
   claim lag(@rate, @window.release + 1 - @joined_at, @runs + 1) > -@rate.period
   claim lag(@rate, @window.release - @joined_at, @runs + 1) <= -@rate.period
@@ -74,6 +80,7 @@ pub fn Task.new(rate: Rate, joined_at: Size) -> Task {
 }
 
 pub fn Task.record_run(edit self) {
+  proved require @window.release < max_count
   claim @is_one_run_past(old self)
 
   @window = Window.after(@rate, @joined_at, @runs + 1)

@@ -1,6 +1,9 @@
 // Cuts a task's work into pieces of one slot each, and says when each piece may run.
 
-import ./rate { Rate }
+import ./rate { Rate, max_period }
+
+// Slots and ids are counted up to this.
+pub const max_count = 1 << 56
 
 // A piece has to run in one of the slots `release..deadline`.
 pub data Window {
@@ -50,9 +53,17 @@ pub spec fn caught_up_after(rate: Rate, piece: Int) -> Int {
   if gain == 0 { deadline } else { deadline + (lag(rate, deadline, piece) + gain - 1) / gain }
 }
 
+// Whether a task could run this many times before the slots ran out. Its next deadline then fits an
+// Int.
+pub fn could_have_run(rate: Rate, runs: Size) -> Bool {
+  i128(runs - 1) * rate.period < i128(max_count) * rate.slots
+}
+
 // Returns the window of the next piece of a task that joined at slot `start`, and has run `runs`
 // times.
 pub fn Window.after(rate: Rate, start: Size, runs: Size) -> Window {
+  require could_have_run(rate, runs)
+
   // The release is the first slot in which a run wouldn't put the task a whole slot ahead.
   claim lag(rate, result.release + 1 - start, runs + 1) > -rate.period
   claim lag(rate, result.release - start, runs + 1) <= -rate.period
@@ -81,7 +92,9 @@ pub fn Window.after(rate: Rate, start: Size, runs: Size) -> Window {
 // next has a slot off, and its slots off fall due like the pieces of a task with the rest of the
 // worker.
 fn group_deadline(rate: Rate, piece: Int, deadline: Int) -> Int? {
+  require 0 <= deadline <= max_count + 2 * max_period
   proved require piece >= 1 and deadline == due_after(rate, piece)
+  claim if result is some(time) { 0 <= time <= deadline + rate.period }
   claim (result is none) == (2 * rate.slots < rate.period)
   claim if result is some(time) { time == caught_up_after(rate, piece) }
 
@@ -95,7 +108,7 @@ fn group_deadline(rate: Rate, piece: Int, deadline: Int) -> Int? {
 }
 
 fn divide_up(amount: i128, divisor: Int) -> i128 {
-  require amount >= 0, divisor > 0
+  require 0 <= amount <= i128(1) << 126, divisor > 0
 
   (amount + divisor - 1) / divisor
 }
