@@ -41,6 +41,9 @@ pub type Scheduler { roster: Roster, shares: Shares, seating: Seating }
   }
   // PD2 can go on meeting every deadline from here.
   claim @books().is_on_track()
+  claim every method {
+    @roster.next_id >= old @roster.next_id and @seating.workers == old @seating.workers
+  }
 
 // Whether the tasks' rates, the shares that are still held back at this slot and one more rate add
 // up to no more than the workers.
@@ -81,6 +84,9 @@ pub fn Scheduler.add(edit self, rate: Rate) -> TaskId fails NoRoom {
 
   claim identical(@seating, old @seating)
   claim identical(@shares.held_back, old @shares.held_back) and @now() == (old self).now()
+
+  // No id is given out twice.
+  claim if succeeds { old @roster.next_id <= result and result < @roster.next_id }
 
   // A task is accepted exactly when its rate fits, and a refusal says from which slot it would.
   claim succeeds == (old self).has_room_at(old @roster.now, rate)
@@ -168,6 +174,7 @@ pub fn Scheduler.step(edit self) -> List<TaskId?> {
   }
 
   // A task that runs has been released, and one that's passed over loses to every task that runs.
+  // Where PD2 has no preference, it loses to one that joined before it.
   claim every id: TaskId {
     if (old self).task(id) is some(task) {
       if result.has(some(id)) {
@@ -177,6 +184,7 @@ pub fn Scheduler.step(edit self) -> List<TaskId?> {
           occupant is some(winner)
             and (old self).task(winner) is some(rival)
             and not goes_first(task.window, rival.window)
+            and (goes_first(rival.window, task.window) or winner < id)
         }
       }
     }
