@@ -67,8 +67,6 @@ pub spec fn is_even_step(before: Task, after: Task, now: Int, has_run: Bool) -> 
 pub proof fn joins_without_backlog(task: Task, cutoff: Cutoff) {
   require task.runs == 0
   claim backlog(task, task.joined_at, cutoff) <= 0
-
-  unfold backlog(task, task.joined_at, cutoff)
 }
 
 // This is what makes the departure rule safe.
@@ -95,11 +93,6 @@ pub proof fn backlog_follows_runs(
   require not has_run or cutoff.includes_next(before)
   claim backlog(after, now + 1, cutoff)
     <= backlog(before, now, cutoff) + before.rate.slots - Int(has_run) * before.rate.period
-
-  unfold backlog(before, now, cutoff)
-  unfold backlog(after, now + 1, cutoff)
-  pieces_follow(before.rate, before.runs)
-  cases has_run
 }
 
 // A task that isn't kept waiting can't be any further behind than its last-slot piece made it.
@@ -108,11 +101,8 @@ pub proof fn backlog_clears(before: Task, after: Task, now: Int, has_run: Bool, 
   require has_run or before.window.release > now or not cutoff.includes_next(before)
   claim backlog(after, now + 1, cutoff) <= backlog(before, now, cutoff.for_last_slot(now))
 
-  unfold backlog(before, now, cutoff.for_last_slot(now))
-  unfold backlog(after, now + 1, cutoff)
   pieces_follow(before.rate, before.runs)
   pieces_follow(before.rate, before.runs + 1)
-  cases has_run
 }
 
 pub proof fn held_backlog_moves_on(rate: Rate, until: Int, now: Int, cutoff: Cutoff) {
@@ -121,10 +111,6 @@ pub proof fn held_backlog_moves_on(rate: Rate, until: Int, now: Int, cutoff: Cut
     <= held_backlog(rate, until, now, cutoff) + rate.slots
   claim held_backlog(rate, until, now + 1, cutoff)
     <= held_backlog(rate, until, now, cutoff.for_last_slot(now))
-
-  unfold held_backlog(rate, until, now + 1, cutoff)
-  unfold held_backlog(rate, until, now, cutoff)
-  unfold held_backlog(rate, until, now, cutoff.for_last_slot(now))
 }
 
 // Whatever goes before a piece that's within a cutoff is within it too. This is where the proof
@@ -133,7 +119,6 @@ pub proof fn cutoff_follows_ranks(a_id: TaskId, a: Task, b_id: TaskId, b: Task, 
   require Rank.of(a_id, a.window) < Rank.of(b_id, b.window), cutoff.deadline <= cutoff.behind_at
   claim if cutoff.includes_next(b) { cutoff.includes_next(a) }
 
-  window_matches(a)
   window_matches(b)
 }
 
@@ -147,16 +132,7 @@ pub proof fn due_piece_is_backlog(task: Task, now: Size) {
   claim backlog(task, now, Cutoff.for_due(now)) + task.rate.slots
     >= Int(task.window.deadline <= now + 1) * task.rate.period
 
-  unfold backlog(task, now, Cutoff.for_due(now))
   window_matches(task)
-  pieces_follow(task.rate, task.runs)
-}
-
-pub proof fn held_share_is_not_due(rate: Rate, until: Int, now: Size) {
-  require until <= Int.max_value()
-  claim held_backlog(rate, until, now, Cutoff.for_due(now)) + rate.slots >= 0
-
-  unfold held_backlog(rate, until, now, Cutoff.for_due(now))
 }
 
 proof fn window_matches(task: Task) {
@@ -166,8 +142,6 @@ proof fn window_matches(task: Task) {
     == (window.group_deadline else (window.deadline + Int(window.overlaps_next)))
   claim window.overlaps_next
     == (task.joined_at + caught_up_after(task.rate, task.runs + 1) > window.deadline)
-
-  pieces_follow(task.rate, task.runs + 1)
 }
 
 // How one piece's deadline and catch-up time bound the next one's.

@@ -12,8 +12,7 @@
 
 import ./backlog {
   Cutoff, backlog, backlog_clears, backlog_follows_runs, cutoff_follows_ranks, due_piece_is_backlog,
-  held_backlog, held_backlog_moves_on, held_share_is_not_due, joins_without_backlog,
-  leaves_without_backlog,
+  held_backlog, held_backlog_moves_on, joins_without_backlog, leaves_without_backlog,
 }
 import ./roster { are_most_urgent, counts_runs, due_count, keeps_order, load }
 import ./shares { Held, total }
@@ -77,22 +76,19 @@ pub proof fn few_are_due(books: Books) {
 
   prove every entry in books.held {
     0 <= held_ticks(entry, now, cutoff, scale) + ticks(entry.value, scale)
-  } by {
-    held_share_is_not_due(entry.value, entry.key.0, now)
   }
 
   count_scales(entries, entry => entry.value.window.deadline <= now + 1, scale)
   prove scale * due_count(books.tasks, now)
     <= books.tasks_backlog(cutoff) + load(books.tasks, scale)
   prove 0 <= books.shares_backlog(cutoff) + total(books.held, scale)
-  prove books.tasks_backlog(cutoff) + books.shares_backlog(cutoff) <= 0
 }
 
 proof fn count_scales<T: Exact>(items: [T], passes: fn(T) -> Bool, scale: Int) {
   claim items.sum(item => scale * Int(passes(item))) == scale * items.count(passes)
 }
 
-// Whether `after` is what PD2 makes of `before` in one slot, before any share is freed.
+// Whether `after` is what PD2 makes of `before` in one slot.
 pub spec fn is_slot_after(after: Books, before: Books, picks: [TaskId]) -> Bool {
   after.now == before.now + 1
     and after.scale == before.scale
@@ -115,12 +111,11 @@ pub proof fn slot_stays_on_track(after: Books, before: Books, picks: [TaskId]) {
   } by {
     shares_move_on(after, before, cutoff)
     if is_filled(before, picks, cutoff) {
+      // The total is no more than it was.
       filled_slot_pays(after, before, picks, cutoff)
-      prove before.tasks_backlog(cutoff) + before.shares_backlog(cutoff) <= 0
     } else {
+      // The total is no more than it was at the other cutoff.
       open_slot_clears(after, before, picks, cutoff)
-      last_slot = cutoff.for_last_slot(before.now)
-      prove before.tasks_backlog(last_slot) + before.shares_backlog(last_slot) <= 0
     }
   }
 }
@@ -170,7 +165,6 @@ proof fn filled_slot_pays(after: Books, before: Books, picks: [TaskId], cutoff: 
     <= before.tasks_backlog(cutoff)
       + load(before.tasks, scale)
       - scale * entries.count(entry => picks.has(entry.key))
-  prove scale * entries.count(entry => picks.has(entry.key)) >= before.workers * scale
 }
 
 proof fn sums_compare<T: Exact>(a: [T], b: [T], f: fn(T) -> Int, g: fn(T) -> Int) {
@@ -215,7 +209,6 @@ proof fn shares_move_on(after: Books, before: Books, cutoff: Cutoff) {
   claim after.shares_backlog(cutoff) <= before.shares_backlog(cutoff.for_last_slot(before.now))
 
   (now, scale) = (before.now, before.scale)
-  freeing_keeps_backlog(before.held, after.now, cutoff, scale)
   prove every entry in before.held {
     held_ticks(entry, now + 1, cutoff, scale)
         <= held_ticks(entry, now, cutoff, scale) + ticks(entry.value, scale)
@@ -240,17 +233,16 @@ pub proof fn join_stays_on_track(after: Books, before: Books, id: TaskId, task: 
   claim after.is_on_track()
 
   finer = Books { ..before, scale: after.scale }
-  becomes_whole(task.rate, before.scale)
   prove every cutoff: Cutoff {
     if cutoff.is_after(after.now) {
       after.tasks_backlog(cutoff) + after.shares_backlog(cutoff) <= 0
     }
   } by {
-    backlog_scales(finer, before, task.rate.period, cutoff)
+    // Finer ticks don't change the total's sign, and the new task adds nothing to it.
     joins_without_backlog(task, cutoff)
+    backlog_scales(finer, before, task.rate.period, cutoff)
     prove before.tasks_backlog(cutoff) + before.shares_backlog(cutoff) <= 0
     prove finer.tasks_backlog(cutoff) + finer.shares_backlog(cutoff) <= 0
-    prove after.tasks_backlog(cutoff) <= finer.tasks_backlog(cutoff)
   }
 }
 

@@ -90,16 +90,11 @@ fn Seating.seat_the_rest(self, edit placed: List<TaskId?>, picks: [TaskId]) {
       occupant == (old placed)[w] or (occupant is some(other) and picks[..at].has(other))
     }
 
-    invariant has_nobody_twice(placed)
     invariant worker <= placed.size and every w in 0..worker { placed[w] is not none }
 
     if @seats.get(id) is some(seat) and placed[seat.worker] == id { continue }
     proof a_worker_is_free(placed, picks, id)
-    while placed[worker] is not none {
-      invariant worker < placed.size and every w in 0..worker { placed[w] is not none }
-
-      worker += 1
-    }
+    while placed[worker] is not none { worker += 1 }
 
     placed[worker] = id
   }

@@ -4,7 +4,7 @@ part proofs/shares
 
 import sorted { Entry, SortedMap }
 import ./rate { Rate }
-import ./spare { Spare, covers_in_ticks, is_sum, minus_in_ticks, plus_in_ticks }
+import ./spare { Spare, covers_in_ticks, is_sum, plus_in_ticks }
 import ./task { TaskId }
 import ./ticks { is_whole, stays_whole, ticks }
 
@@ -99,10 +99,8 @@ pub fn Shares.reserve(edit self, rate: Rate) fails NoRoom {
 
   claim if fails NoRoom { fits_at } { @is_first_with_room(fits_at, rate) }
 
-  spec (scale, free) = (@ledger.scale, @spare_after(0))
-  proof covers_in_ticks(@spare, free, scale, rate)
+  spec scale = @ledger.scale
   left = @spare.minus(rate) else fail NoRoom { fits_at: @first_slot_with_room(rate) }
-  proof minus_in_ticks(left, @spare, free, scale, rate)
   proof total_scales(@held_back.entries(), scale, rate.period)
   @spare = left
   @ledger = proof_only(
@@ -119,13 +117,14 @@ fn Shares.first_slot_with_room(self, wanted: Rate) -> Int? {
   var spare = copy @spare
   for entry in @held_back.iter() {
     invariant 0 <= freed <= held.size and _rest.entries() == held[freed..]
+
+    // `spare` is what will be spare once the shares so far are freed, and that isn't enough yet.
     invariant spare.amounts_to(@spare_after(freed), scale) and not @has_room_after(freed, wanted)
 
     spec before = spare
     spare = spare.plus(entry.value)
     prove entry == held[freed]
     proof plus_in_ticks(spare, before, @spare_after(freed), scale, entry.value)
-    prove @spare_after(freed + 1) == @spare_after(freed) + ticks(entry.value, scale)
     proof covers_in_ticks(spare, @spare_after(freed + 1), scale, wanted)
     if spare.covers(wanted) {
       proof room_begins(self, freed, wanted)
@@ -135,7 +134,6 @@ fn Shares.first_slot_with_room(self, wanted: Rate) -> Int? {
     spec freed += 1
   }
 
-  proof room_never_comes(self, wanted)
   none
 }
 

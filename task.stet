@@ -104,7 +104,6 @@ pub fn Task.share_needed_until(self) -> Int {
   if @runs == 0 { return @joined_at }
 
   last = Window.after(@rate, @joined_at, @runs - 1)
-  prove last.deadline == @joined_at + due_after(@rate, @runs)
   last.group_deadline else if last.overlaps_next { last.deadline + 1 } else { last.deadline }
 }
 

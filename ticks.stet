@@ -27,13 +27,9 @@ pub proof fn stays_whole(rate: Rate, scale: Int, factor: Int) {
   claim is_whole(rate, scale * factor)
   claim tick_size(rate, scale * factor) == factor * tick_size(rate, scale)
   claim ticks(rate, scale * factor) == factor * ticks(rate, scale)
-
-  division_is_unique(scale * factor, rate.period, factor * tick_size(rate, scale), 0)
 }
 
 pub proof fn becomes_whole(rate: Rate, scale: Int) {
   require scale > 0
   claim is_whole(rate, scale * rate.period) and tick_size(rate, scale * rate.period) == scale
-
-  division_is_unique(scale * rate.period, rate.period, scale, 0)
 }

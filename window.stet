@@ -79,7 +79,6 @@ pub fn Window.after(rate: Rate, start: Size, runs: Size) -> Window {
   release = Int(i128(runs) * rate.period / rate.slots)
   end = i128(runs + 1) * rate.period
   deadline = Int(divide_up(end, rate.slots))
-  prove deadline == due_after(rate, runs + 1)
   Window {
     release: start + release,
     deadline: start + deadline,

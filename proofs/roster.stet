@@ -7,13 +7,6 @@ pub proof fn load_scales(tasks: Map<TaskId, Task>, scale: Int, factor: Int) {
   claim every _, task in tasks { is_whole(task.rate, scale * factor) }
   claim load(tasks, scale * factor) == factor * load(tasks, scale)
 
-  prove every entry in tasks.entry_list() {
-    is_whole(entry.value.rate, scale * factor)
-      and ticks(entry.value.rate, scale * factor) == factor * ticks(entry.value.rate, scale)
-  } by {
-    stays_whole(entry.value.rate, scale, factor)
-  }
-
   sum_scaled(
     tasks.entry_list(),
     factor,

@@ -7,13 +7,6 @@ proof fn total_scales(held: [Held], scale: Int, factor: Int) {
   claim every entry in held { is_whole(entry.value, scale * factor) }
   claim total(held, scale * factor) == factor * total(held, scale)
 
-  prove every entry in held {
-    is_whole(entry.value, scale * factor)
-      and ticks(entry.value, scale * factor) == factor * ticks(entry.value, scale)
-  } by {
-    stays_whole(entry.value, scale, factor)
-  }
-
   sum_scaled(
     held,
     factor,
@@ -44,10 +37,7 @@ proof fn total_at_splits(held: [Held], at: Int, slot: Int, scale: Int) {
   }
 
   cut = if slot >= held[at].key.0 { at + 1 } else { at }
-  total_at_bounds(held[..cut], slot, scale)
   total_at_bounds(held[cut..], slot, scale)
-  prove total_at(held, slot, scale)
-    == total_at(held[..cut], slot, scale) + total_at(held[cut..], slot, scale)
 }
 
 proof fn room_begins(shares: Shares, at: Int, rate: Rate) {
@@ -62,16 +52,6 @@ proof fn room_begins(shares: Shares, at: Int, rate: Rate) {
   prove every slot: Int { shares.has_room_at(slot, rate) == (slot >= held[at].key.0) } by {
     total_at_splits(held, at, slot, scale)
     cases slot >= held[at].key.0
-  }
-}
-
-proof fn room_never_comes(shares: Shares, rate: Rate) {
-  require not shares.has_room_after(shares.held_back.entries().size, rate)
-  claim shares.is_first_with_room(none, rate)
-
-  prove shares.spare_after(shares.held_back.entries().size) == shares.ledger.unused
-  prove every slot: Int { not shares.has_room_at(slot, rate) } by {
-    total_at_bounds(shares.held_back.entries(), slot, shares.ledger.scale)
   }
 }
 

@@ -16,8 +16,6 @@ pub proof fn plus_in_ticks(sum: Spare, spare: Spare, count: Int, scale: Int, rat
 
   (numerator, denominator) = (spare.numerator.value(), spare.denominator.value())
   more = count + ticks(rate, scale)
-  prove (numerator * rate.period + rate.slots * denominator) * scale
-    == more * denominator * rate.period
   cross_multiplies(
     sum.numerator.value(),
     sum.denominator.value(),
@@ -32,9 +30,4 @@ pub proof fn plus_in_ticks(sum: Spare, spare: Spare, count: Int, scale: Int, rat
 proof fn cross_multiplies(a: Int, b: Int, c: Int, d: Int, e: Int, f: Int) {
   require d > 0, a * d == c * b, c * f == e * d
   claim a * f == e * b
-}
-
-pub proof fn minus_in_ticks(left: Spare, spare: Spare, count: Int, scale: Int, rate: Rate) {
-  require spare.amounts_to(count, scale), is_sum(left, spare, -rate.slots, rate.period)
-  claim left.amounts_to(count * rate.period - rate.slots * scale, scale * rate.period)
 }
