@@ -43,7 +43,8 @@ A task's work is cut into pieces of one slot. Each has a window, from the first 
 it wouldn't put the task a whole slot ahead, to the deadline at which it would be a whole slot behind.
 The PD2 rule runs the released pieces with the earliest deadlines. On a tie it prefers a window that
 overlaps the next one, and then the later *group deadline*, which is how far a delay would ripple
-through a task whose rate is 1/2 or more.
+through a task whose rate is 1/2 or more: if it ran the piece in its last slot, and then ran in every
+slot, that's when it would first no longer be behind.
 
 A departing task may have run early, at the others' expense, so its share is held back. At a rate of
 1/2 or more, that's until the group deadline of the last piece that it ran. Otherwise it's until that
@@ -54,25 +55,35 @@ A step doesn't look at every task. It took about 0.5 µs with 21 tasks on 4 work
 there are many long, unrelated periods: with 20,000 periods of 18 digits, an `add` averaged 0.2 ms.
 
 ## How sure you can be
-**Proved,** for calls that return:
+**Proved,** for any rates, any number of workers, and any series of calls:
+- No task is ever a whole slot behind its exact share, or a whole slot ahead, whichever other tasks
+  come and go. The runs that are counted are just the ones that `step` returned. This includes a
+  proof that PD2 is optimal and that the departure rule is safe, which optimality.stet explains.
 - No task runs on two workers in one slot.
-- No task gets a whole slot ahead of its share, and the runs that are counted are just the ones that
-  `step` returned.
-- Releases, deadlines and overlaps are the ones described above. A released task sits out only if
-  every worker has a task that PD2 ranks at least as high. The group deadline's value is only tested.
+- A task is accepted exactly when its rate, the other tasks' rates and the shares that are held back
+  add up to no more than the workers. A refusal's `fits_at` is the first slot at which they would.
+- A departing task's share is held back until just the slot that's described above, which is the one
+  that `remove` returns. By then the share has paid for all the task's runs.
+- Releases, deadlines, overlaps and group deadlines are the ones described above. A released task
+  sits out only if every worker has a task that PD2 ranks higher, or ranks the same and joined first.
 - A task that runs in two slots in a row stays on its worker. After a pause it goes back to that
   worker, unless the worker goes to a task that ran there more recently.
-- A refused `add` changes nothing, and adding or removing a task doesn't change another's progress.
-- Each addition, subtraction and comparison of the workers' spare time is exact. That the total is
-  right after any series of arrivals and departures is only tested.
-- The slot that `remove` returns is no earlier than the time at which the task's share has paid for
-  all its runs.
+- A refused `add` changes nothing, adding or removing a task doesn't change another's progress, and
+  no id is given out twice.
+- `add`, `remove` and `step` always end. The package's own code only panics once 2^56 slots or ids
+  have been used.
 
-**Checked on every step:** no task falls a whole slot behind. `step` would panic first, and it's proved
-that the check misses no task. That it never has to panic rests on published results, which aren't
-proved here: that PD2 is optimal (Anderson and Srinivasan), and that the departure rule is safe
-(Srinivasan and Anderson).
+**Where the proofs stop:** they don't cover running out of memory or stack, or a panic inside Stet's
+maps and big integers, such as at a map's limit of 2^32 - 1 tasks. `stet add` still counts two calls
+of `panic` and one guard.
 
-**Tested:** those two results, on every set that fills 1 to 3 workers with a common period of up to
-9, on random full sets, and on sets that miss a deadline without a tie-breaker or with a share that's
-freed too soon. Picks, refusals and departure times are also compared with a slow model.
+**Checked on every step too:** that no task has fallen a whole slot behind. It's proved that this
+check never fails.
+
+**Only tested:** that a rate and the spare time are kept in lowest terms, which `RateError` a bad
+rate gets, and which free worker a new or displaced task gets. Speed is only measured.
+
+The tests also run every set that fills 1 to 3 workers with a common period of up to 9, random full
+sets, and sets that miss a deadline without a tie-breaker or with a share that's freed too soon.
+They compare picks, refusals and departure times with a slow model, on periods of up to 10^18 and up
+to 32 workers.
