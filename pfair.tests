@@ -30,6 +30,21 @@ test "with no workers, nothing fits" {
   expect scheduler.step().is_empty()
 }
 
+test "tasks that could each have a worker don't move, though they joined at different times" {
+  periods = [5, 7, 11, 13, 17, 19, 23, 29]
+  var scheduler = Scheduler(8), homes = Map<TaskId, Int>(), moves = 0
+  for slot in 0..2_000 {
+    if periods.get(slot) is some(period) { _ = scheduler.add(Rate(2, period)) }
+    for worker, occupant in scheduler.step() {
+      id = occupant else continue
+      if (homes.get(id) else worker) != worker { moves += 1 }
+      homes[id] = worker
+    }
+  }
+
+  expect moves == 0
+}
+
 // Runs one task alone for some slots, removes it, and returns when its share is free.
 fn free_after(slots: Int, period: Int, steps: Int) -> Int? {
   var scheduler = Scheduler(1)
