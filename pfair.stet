@@ -11,7 +11,7 @@ import ./optimality {
 }
 import ./rate
 import ./roster { Roster, load, load_scales, runs_keep_load }
-import ./seating { Seat, Seating, has_nobody_twice, is_only_moved_for_cause }
+import ./seating { Seat, Seating, are_apart, has_nobody_twice, is_only_moved_for_cause }
 import ./shares { Shares, spare_is_not_negative, total_at, total_at_bounds }
 import ./task { goes_first }
 import ./ticks { becomes_whole, is_whole }
@@ -28,7 +28,7 @@ pub type Window = window.Window
 pub type Scheduler { roster: Roster, shares: Shares, seating: Seating }
   // No task is ever a whole slot from its exact share.
   claim @roster.is_even()
-  claim every _, seat in @seating.seats { seat.slot < @roster.now }
+  claim every id, seat in @seating.seats { @roster.tasks.has(id) and seat.slot < @roster.now }
   // The spare time is the workers', less the tasks' rates and the shares that are held back.
   claim every _, task in @roster.tasks { is_whole(task.rate, @shares.ledger.scale) }
   claim @shares.ledger.unused
@@ -197,6 +197,12 @@ pub fn Scheduler.step(edit self) -> List<TaskId?> {
   // A task that runs in two slots in a row stays on its worker.
   claim every id, seat in old @seating.seats {
     if seat.slot + 1 == (old self).now() and result.has(some(id)) { result[seat.worker] == id }
+  }
+
+  // As long as there's a worker for every task, each keeps one to itself, and none ever moves.
+  claim if (old @roster.tasks).size <= @workers() and are_apart(old @seating.seats) {
+    are_apart(@seating.seats)
+      and every id, seat in old @seating.seats { @seating.seats.get(id)?.worker == seat.worker }
   }
 
   claim every worker, occupant in result {

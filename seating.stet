@@ -120,6 +120,13 @@ pub spec fn has_nobody_twice(placed: [TaskId?]) -> Bool {
   }
 }
 
+// Whether no two tasks last ran on the same worker.
+pub spec fn are_apart(seats: Map<TaskId, Seat>) -> Bool {
+  every a, seat in seats {
+    every b, other in seats { a == b or seat.worker != other.worker }
+  }
+}
+
 // Whether the worker on which a task last ran went to that task, or to another that last ran there
 // too, and no less recently.
 pub spec fn is_only_moved_for_cause(
