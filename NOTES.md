@@ -16,12 +16,13 @@
    reusing it is safe.
 5. Each slot goes to the tasks that the PD2 rule picks.
 6. My task moves to another worker only if its own is taken by a task that ran there more recently.
+   If there has always been a worker for each task, it never moves.
 
 ## Other rules that a user would notice
 - Where PD2 has no preference, the task that joined first runs first.
 - A task never runs before its piece is released, even if a worker is idle.
-- A new task, or one whose worker is taken, gets the lowest-numbered worker that's left. That's its
-  worker from then on.
+- A new task, or one whose worker is taken, gets the lowest-numbered worker that's no other task's, or
+  failing that the lowest-numbered one that's left in this slot. That's its worker from then on.
 - A task that's removed before it has ever run frees its share at once.
 - To change a rate, remove the task and add another. No lag is carried over.
 - A `TaskId` is never reused. It only has meaning in the scheduler that gave it out, and its copies.

@@ -68,6 +68,7 @@ there are many long, unrelated periods: with 20,000 periods of 18 digits, an `ad
   sits out only if every worker has a task that PD2 ranks higher, or ranks the same and joined first.
 - A task that runs in two slots in a row stays on its worker. After a pause it goes back to that
   worker, unless the worker goes to a task that ran there more recently.
+- If there have never been more tasks than workers, each task has a worker to itself and never moves.
 - A refused `add` changes nothing, adding or removing a task doesn't change another's progress, and
   no id is given out twice.
 - `add`, `remove` and `step` always end. The package's own code only panics once 2^56 slots or ids
@@ -81,7 +82,7 @@ of `panic` and one guard.
 check never fails.
 
 **Only tested:** that a rate and the spare time are kept in lowest terms, which `RateError` a bad
-rate gets, and which free worker a new or displaced task gets. Speed is only measured.
+rate gets, and that a new or displaced task gets the lowest-numbered of the workers that suit it. Speed is only measured.
 
 The tests also run every set that fills 1 to 3 workers with a common period of up to 9, random full
 sets, and sets that miss a deadline without a tie-breaker or with a share that's freed too soon.

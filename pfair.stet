@@ -11,7 +11,10 @@ import ./optimality {
 }
 import ./rate
 import ./roster { Roster, load, load_scales, runs_keep_load }
-import ./seating { Seat, Seating, are_apart, has_nobody_twice, is_only_moved_for_cause }
+import ./seating {
+  Seat, Seating, are_apart, fills_vacancies_first, has_nobody_twice, is_only_moved_for_cause,
+  seats_are_counted, tasks_stay_apart,
+}
 import ./shares { Shares, spare_is_not_negative, total_at, total_at_bounds }
 import ./task { goes_first }
 import ./ticks { becomes_whole, is_whole }
@@ -199,6 +202,8 @@ pub fn Scheduler.step(edit self) -> List<TaskId?> {
     if seat.slot + 1 == (old self).now() and result.has(some(id)) { result[seat.worker] == id }
   }
 
+  claim fills_vacancies_first(result, old @seating.seats)
+
   // As long as there's a worker for every task, each keeps one to itself, and none ever moves.
   claim if (old @roster.tasks).size <= @workers() and are_apart(old @seating.seats) {
     are_apart(@seating.seats)
@@ -223,7 +228,13 @@ pub fn Scheduler.step(edit self) -> List<TaskId?> {
   proof runs_keep_load(@roster.tasks, old @roster.tasks, picks, @shares.ledger.scale)
   @shares.free_due(@roster.now)
   proof slot_stays_on_track(@books(), before, picks)
-  @seating.place(picks, slot)
+  placed = @seating.place(picks, slot)
+  proof if @roster.tasks.size <= @workers() and are_apart(old @seating.seats) {
+    seats_are_counted(@seating.seats, @roster.tasks.keys())
+    tasks_stay_apart(@seating.seats, old @seating.seats, placed)
+  }
+
+  placed
 }
 
 spec fn Scheduler.books(self) -> Books {

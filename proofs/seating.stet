@@ -1,0 +1,46 @@
+// Lemmas that show that no task moves while there's a worker for each.
+
+part of seating
+
+pub proof fn tasks_stay_apart(
+  after: Map<TaskId, Seat>,
+  before: Map<TaskId, Seat>,
+  placed: [TaskId?],
+) {
+  require are_apart(before), after.size <= placed.size, fills_vacancies_first(placed, before)
+  require every worker, occupant in placed {
+    if occupant is some(id) {
+      after.get(id)?.worker == worker and is_only_moved_for_cause(id, placed, before)
+    }
+  }
+
+  require every id: TaskId { placed.has(some(id)) or after.get(id) == before.get(id) }
+  claim are_apart(after)
+  claim every id, seat in before { after.get(id)?.worker == seat.worker }
+
+  prove every id, seat in before { after.get(id)?.worker == seat.worker }
+
+  if not is_unshared(placed, before) {
+    prove every worker in 0..placed.size { not is_vacant(worker, after) } by {
+      cases placed[worker] is none
+    }
+
+    full_is_apart(after, placed.size)
+  }
+}
+
+// If the tasks have taken every worker, and don't outnumber them, then no two share one.
+proof fn full_is_apart(seats: Map<TaskId, Seat>, workers: Int) {
+  require seats.size <= workers, every worker in 0..workers { not is_vacant(worker, seats) }
+  claim are_apart(seats)
+
+  taken = seats.entry_list().map(entry => entry.value.worker)
+  pigeonhole(range_list(0, workers), worker => worker, taken)
+}
+
+pub proof fn seats_are_counted(seats: Map<TaskId, Seat>, ids: [TaskId]) {
+  require every id, _ in seats { ids.has(id) }
+  claim seats.size <= ids.size
+
+  pigeonhole(seats.entry_list(), entry => entry.key, ids)
+}
