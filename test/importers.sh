@@ -2,6 +2,16 @@
 # Checks what a program that imports the package can call.
 set -eu
 
+# A `pub` alias exports its type's `pub` methods too, so it's easy to offer a helper by accident.
+# The README's promises are only about the calls in its table, and so there must be no others.
+offered=$(stet doc pfair.stet --quiet | sed -nE 's/\.new\(/(/; s/^pub fn (\w+\.)?(\w+).*/\2/p' | sort)
+documented=$(grep '^| `' README.md | cut -d '|' -f 2 | grep -oE '\w+\(' | tr -d '(' | sort)
+if [ "$offered" != "$documented" ]; then
+  echo "importers can call:" $offered
+  echo "the README lists:" $documented
+  exit 1
+fi
+
 mkdir -p tmp
 trap 'rm -f tmp/misuse.stet' EXIT
 cat > tmp/misuse.stet <<'STET'
