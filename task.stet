@@ -13,9 +13,9 @@ pub TaskId is Shown {
   fn text(self) -> Text { "task {@number}" }
 }
 
-pub fn TaskId.first() -> TaskId { TaskId { number: 0 } }
+internal fn TaskId.first() -> TaskId { TaskId { number: 0 } }
 
-pub fn TaskId.next(self) -> TaskId {
+internal fn TaskId.next(self) -> TaskId {
   if @number == max_count { out_of_numbers() }
   TaskId { number: @number + 1 }
 }
@@ -72,14 +72,14 @@ pub proof fn stays_even(before: Task, after: Task, slot: Int) {
   }
 }
 
-pub fn Task.new(rate: Rate, joined_at: Size) -> Task {
+internal fn Task.new(rate: Rate, joined_at: Size) -> Task {
   claim result.rate == rate and result.joined_at == joined_at and result.runs == 0
   claim result.is_even_at(joined_at)
 
   Task { rate, joined_at, runs: 0, window: Window.after(rate, joined_at, 0) }
 }
 
-pub fn Task.record_run(edit self) {
+internal fn Task.record_run(edit self) {
   proved require @window.release < max_count
   claim @is_one_run_past(old self)
 
@@ -95,7 +95,7 @@ pub spec fn Task.may_leave_at(self) -> Int { @joined_at + caught_up_after(@rate,
 // run may have been early, and have put off others' work on the strength of the slots that it would
 // sit out afterward. This is the rule of Srinivasan and Anderson's "Fair scheduling of dynamic task
 // systems on multiprocessors". A piece that never ran delayed nobody, so it doesn't count.
-pub fn Task.share_needed_until(self) -> Int {
+internal fn Task.share_needed_until(self) -> Int {
   claim result == @may_leave_at()
 
   // By then its share has paid for every slot that it ran.

@@ -61,7 +61,7 @@ pub fn could_have_run(rate: Rate, runs: Size) -> Bool {
 
 // Returns the window of the next piece of a task that joined at slot `start`, and has run `runs`
 // times.
-pub fn Window.after(rate: Rate, start: Size, runs: Size) -> Window {
+internal fn Window.after(rate: Rate, start: Size, runs: Size) -> Window {
   require could_have_run(rate, runs)
 
   // The release is the first slot in which a run wouldn't put the task a whole slot ahead.
