@@ -16,7 +16,7 @@ import ./seating {
   seats_are_counted, tasks_stay_apart,
 }
 import ./shares { Shares, spare_is_not_negative, total_at, total_at_bounds }
-import ./task { goes_first }
+import ./task { goes_first, out_of_numbers }
 import ./ticks { becomes_whole, is_whole }
 import ./window { lag }
 
@@ -74,6 +74,7 @@ pub fn Scheduler.task(self, id: TaskId) -> Task? { @roster.tasks.get(id) }
 // Adds a task, whose share is counted from now. If it doesn't fit, nothing changes.
 pub fn Scheduler.add(edit self, rate: Rate) -> TaskId fails NoRoom {
   claim terminates
+  claim before out_of_numbers() { (old @roster.next_id).number == 1 << 56 }
   claim if succeeds {
     (old self).task(result) is none
       and @task(result) is some(added)
@@ -115,6 +116,7 @@ pub fn Scheduler.add(edit self, rate: Rate) -> TaskId fails NoRoom {
 // Returns none if the task has already been removed.
 pub fn Scheduler.remove(edit self, id: TaskId) -> Int? {
   claim terminates
+  claim out_of_numbers never called
   claim (result is none) == ((old self).task(id) is none) and @task(id) is none
   claim every other: TaskId { other == id or @task(other) == (old self).task(other) }
 
@@ -155,6 +157,7 @@ pub fn Scheduler.remove(edit self, id: TaskId) -> Int? {
 // the task that it should run, or none if it's idle.
 pub fn Scheduler.step(edit self) -> List<TaskId?> {
   claim terminates
+  claim before out_of_numbers() { (old self).now() == 1 << 56 }
   claim result.size == @workers() and @workers() == (old self).workers()
   claim @now() == (old self).now() + 1
   claim has_nobody_twice(result)
@@ -228,9 +231,10 @@ pub fn Scheduler.step(edit self) -> List<TaskId?> {
   proof runs_keep_load(@roster.tasks, old @roster.tasks, picks, @shares.ledger.scale)
   @shares.free_due(@roster.now)
   proof slot_stays_on_track(@books(), before, picks)
+  prove every id, _ in @seating.seats { @roster.tasks.has(id) }
   placed = @seating.place(picks, slot)
-  proof if @roster.tasks.size <= @workers() and are_apart(old @seating.seats) {
-    seats_are_counted(@seating.seats, @roster.tasks.keys())
+  proof if @roster.tasks.size <= @seating.workers and are_apart(old @seating.seats) {
+    seats_are_counted(@seating.seats, @roster.tasks)
     tasks_stay_apart(@seating.seats, old @seating.seats, placed)
   }
 

@@ -3,7 +3,7 @@
 
 part proofs/seating
 
-import ./task { TaskId, are_distinct }
+import ./task { Task, TaskId, are_distinct }
 
 // Where and when a task last ran.
 pub data Seat { worker: Size, slot: Size }
@@ -43,6 +43,10 @@ pub fn Seating.place(edit self, picks: [TaskId], slot: Size) -> List<TaskId?> {
   }
 
   claim every id: TaskId { picks.has(id) or @seats.get(id) == (old @seats).get(id) }
+  claim every id, seat in @seats {
+    seat.slot <= slot and (picks.has(id) or (old @seats).has(id))
+  }
+
   claim fills_vacancies_first(result, old @seats)
 
   var placed = @returning(picks)

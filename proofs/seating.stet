@@ -38,9 +38,9 @@ proof fn full_is_apart(seats: Map<TaskId, Seat>, workers: Int) {
   pigeonhole(range_list(0, workers), worker => worker, taken)
 }
 
-pub proof fn seats_are_counted(seats: Map<TaskId, Seat>, ids: [TaskId]) {
-  require every id, _ in seats { ids.has(id) }
-  claim seats.size <= ids.size
+pub proof fn seats_are_counted(seats: Map<TaskId, Seat>, tasks: Map<TaskId, Task>) {
+  require every id, _ in seats { tasks.has(id) }
+  claim seats.size <= tasks.size
 
-  pigeonhole(seats.entry_list(), entry => entry.key, ids)
+  pigeonhole(seats.entry_list(), entry => entry.key, tasks.keys())
 }
