@@ -81,7 +81,9 @@ fn Seating.record(edit self, id: TaskId, seat: Seat) {
   claim every other: TaskId { other == id or @seats.get(other) == (old @seats).get(other) }
 
   if @seats.put(id, seat) is some(last) { @residents[last.worker] -= 1 }
-  @residents[seat.worker] += 1
+
+  // `+= 1` would be let off as a count, and left as a guard that importers are warned of.
+  @residents[seat.worker] = @residents[seat.worker] + 1
 }
 
 // Gives each worker back to the pick that ran on it most recently, if there is one.

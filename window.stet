@@ -106,8 +106,11 @@ fn group_deadline(rate: Rate, piece: Int, deadline: Int) -> Int? {
   Int(divide_up(off_by_deadline * rate.period, slots_off))
 }
 
+// This leaves room in an i128 to add a divisor.
+const max_amount = i128(1) << 126
+
 fn divide_up(amount: i128, divisor: Int) -> i128 {
-  require 0 <= amount <= i128(1) << 126, divisor > 0
+  require 0 <= amount <= max_amount, divisor > 0
 
   (amount + divisor - 1) / divisor
 }
