@@ -18,15 +18,7 @@ pub proof fn tasks_stay_apart(
   claim are_apart(after)
   claim every id, seat in before { after.get(id)?.worker == seat.worker }
 
-  prove every id, seat in before { after.get(id)?.worker == seat.worker }
-
-  if not is_unshared(placed, before) {
-    prove every worker in 0..placed.size { not is_vacant(worker, after) } by {
-      cases placed[worker] is none
-    }
-
-    full_is_apart(after, placed.size)
-  }
+  if not is_unshared(placed, before) { full_is_apart(after, placed.size) }
 }
 
 // If the tasks have taken every worker, and don't outnumber them, then no two share one.
