@@ -7,6 +7,13 @@
   which slot it would fit. That room isn't reserved for it.
 - **The spec promises even progress only for a fixed set.** Here it's also kept while tasks come and
   go, with each task's share counted from the slot at which it joined.
+- **Should a share be freed early when nobody could be harmed?** Here the departure rule only looks at
+  the task that leaves. If a lone task of 999,999/1,000,000 runs once and is removed, its worker refuses
+  a rate of 1/2 for a million slots. Freeing every share once no task is left would shorten that.
+- **Should an id from another scheduler be refused?** Here an id is just a number, so `remove` would
+  silently stop this scheduler's task with that number. Refusing it needs a name for each scheduler.
+- **Does a refusal have to be as quick as a step?** Here it may go through every share that's held
+  back, to find `fits_at`. A separate call for `fits_at` would make refusals quick.
 
 ## Rules that must always hold
 1. My task is never a whole slot behind its exact share, or a whole slot ahead of it.
@@ -26,5 +33,6 @@
 - A task that's removed before it has ever run frees its share at once.
 - To change a rate, remove the task and add another. No lag is carried over.
 - A `TaskId` is never reused. It only has meaning in the scheduler that gave it out, and its copies.
-- A scheduler may have no workers, and then refuses every task.
+- A scheduler may have no workers, and then refuses every task. Its memory and each step's time grow
+  with the number of workers, even idle ones.
 - Slots and ids are counted up to 2^56, and a call that would go past that panics.

@@ -48,11 +48,18 @@ slot, that's when it would first no longer be behind.
 
 A departing task may have run early, at the others' expense, so its share is held back. At a rate of
 1/2 or more, that's until the group deadline of the last piece that it ran. Otherwise it's until that
-piece's deadline, or one slot later if its window overlaps the next.
+piece's deadline, or one slot later if its window overlaps the next. At a rate near 0 or 1 that can
+be a whole period, even if no other task is left.
 
-A step doesn't look at every task. It took about 0.5 µs with 21 tasks on 4 workers, and 4 µs with
-105,000 on 8 (test/scale.stet). Rates are added up exactly, so `add` and freeing a share slow down if
-there are many long, unrelated periods: with 20,000 periods of 18 digits, an `add` averaged 0.2 ms.
+On average a step took about 0.5 µs with 21 tasks on 4 workers, and 4 µs with 105,000 on 8
+(test/scale.stet). Some calls take much longer:
+- A step handles every piece that's released and every share that's freed in its slot. Releasing
+  100,000 pieces at once took 6 ms, and freeing as many shares took 26 ms.
+- A refused `add` may go through all the shares that are held back, which took 27 ms for 100,000. So
+  wait for `fits_at`, and don't ask again in every slot.
+- Rates are added up exactly, which is slower if there are many long, unrelated periods. With 20,000
+  periods of 18 digits, an `add` averaged 0.2 ms, and with all those shares held back, a refusal took
+  3.5 s.
 
 ## How sure you can be
 **Proved,** for any rates, any number of workers, and any series of calls:
@@ -68,21 +75,22 @@ there are many long, unrelated periods: with 20,000 periods of 18 digits, an `ad
   sits out only if every worker has a task that PD2 ranks higher, or ranks the same and joined first.
 - A task that runs in two slots in a row stays on its worker. After a pause it goes back to that
   worker, unless the worker goes to a task that ran there more recently.
-- If there have never been more tasks than workers, each task has a worker to itself and never moves.
+- A new or displaced task gets a worker that's no other task's, if one is left. So if there have never
+  been more tasks than workers, no task ever moves.
 - A refused `add` changes nothing, adding or removing a task doesn't change another's progress, and
   no id is given out twice.
-- `add`, `remove` and `step` always end. The package's own code only panics once 2^56 slots or ids
-  have been used.
+- `add`, `remove` and `step` always end. The package's own code can only panic in one place, and only
+  once 2^56 slots or ids have been used.
 
 **Where the proofs stop:** they don't cover running out of memory or stack, or a panic inside Stet's
-maps and big integers, such as at a map's limit of 2^32 - 1 tasks. `stet add` still counts two calls
-of `panic` and one guard.
+maps and big integers, such as at a map's limit of 2^32 - 1 tasks. `stet add` counts two calls of
+`panic`, of which only that one is in this package's source.
 
 **Checked on every step too:** that no task has fallen a whole slot behind. It's proved that this
 check never fails.
 
 **Only tested:** that a rate and the spare time are kept in lowest terms, which `RateError` a bad
-rate gets, and that a new or displaced task gets the lowest-numbered of the workers that suit it. Speed is only measured.
+rate gets, and which of several equally good workers a task gets. Speed is only measured.
 
 The tests also run every set that fills 1 to 3 workers with a common period of up to 9, random full
 sets, and sets that miss a deadline without a tie-breaker or with a share that's freed too soon.
