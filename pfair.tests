@@ -45,9 +45,17 @@ test "tasks that could each have a worker don't move, though they joined at diff
   expect moves == 0
 }
 
-// Runs one task alone for some slots, removes it, and returns when its share is free.
+// Has one worker free. The other is filled by a task that stays, for whose sake shares are held
+// back.
+fn scheduler_with_resident() -> Scheduler {
+  var scheduler = Scheduler(2)
+  _ = scheduler.add(Rate(1, 1))
+  scheduler
+}
+
+// Runs a task on the free worker for some slots, removes it, and returns when its share is free.
 fn free_after(slots: Int, period: Int, steps: Int) -> Int? {
-  var scheduler = Scheduler(1)
+  var scheduler = scheduler_with_resident()
   id = scheduler.add(Rate(slots, period))
   for _ in 0..steps { _ = scheduler.step() }
   scheduler.remove(id)
@@ -68,7 +76,7 @@ test free_after {
 
 test "a share is held back for just as long, however late its task joined" {
   start = each(1_000, 100_000)
-  var scheduler = Scheduler(1)
+  var scheduler = scheduler_with_resident()
   for _ in 0..start { _ = scheduler.step() }
   id = scheduler.add(Rate(4, 5))
   _ = scheduler.step()
@@ -76,7 +84,7 @@ test "a share is held back for just as long, however late its task joined" {
 }
 
 test "a share with a long period is given back once, and in full" {
-  var scheduler = Scheduler(1)
+  var scheduler = scheduler_with_resident()
   id = scheduler.add(Rate(1, 1001))
   for _ in 0..each(0, 1) { _ = scheduler.step() }
   free_at = scheduler.remove(id) else panic("the task was there")
@@ -86,14 +94,15 @@ test "a share with a long period is given back once, and in full" {
 }
 
 test "a removed task stops at once, and its share is reused no sooner than it said" {
-  var scheduler = Scheduler(1)
+  var scheduler = Scheduler(2)
+  resident = scheduler.add(Rate(1, 1))
   id = scheduler.add(Rate(4, 5))
   _ = scheduler.step()
   expect scheduler.remove(id) == 5
   expect scheduler.task(id) is none and scheduler.remove(id) is none
   while scheduler.now() < 5 {
     expect scheduler.add(Rate(1, 2)) fails NoRoom { fits_at: some(5) }
-    expect scheduler.step() == [none]
+    expect scheduler.step() == [some(resident), none]
   }
 
   expect scheduler.add(Rate(1, 1)) != id
