@@ -128,3 +128,81 @@ test "a steady turnover of tasks leaves nothing behind" {
 
   expect scheduler.roster.tasks.is_empty() and scheduler.seating.seats.is_empty()
 }
+
+test "a lone task's share is free as soon as it's removed" {
+  var scheduler = Scheduler(1)
+  id = scheduler.add(Rate(999_999, 1_000_000))
+  _ = scheduler.step()
+  expect scheduler.remove(id) == 1
+  for _ in 0..2 { expect scheduler.add(Rate(1, 2)) succeeds }
+  expect scheduler.add(Rate(1, 1_000)) fails NoRoom { fits_at: none }
+}
+
+test "the last task is only removed once, and its id isn't reused" {
+  var scheduler = Scheduler(1)
+  id = scheduler.add(Rate(1, 3_600))
+  _ = scheduler.step()
+  expect scheduler.remove(id) == 1
+  expect scheduler.remove(id) is none
+  expect scheduler.add(Rate(1, 1)) != id
+}
+
+test "the last task's removal frees the shares that were held back, and they aren't freed again" {
+  var scheduler = Scheduler(4)
+  ids = List.filled_by(4, _ => scheduler.add(Rate(99, 100)))
+  for _ in 0..10 { _ = scheduler.step() }
+  for id in ids[..3] { expect scheduler.remove(id) == 100 }
+  expect scheduler.add(Rate(1, 10)) fails NoRoom { fits_at: some(100) }
+  expect scheduler.remove(ids[3]) == 10
+  for _ in 0..4 { expect scheduler.add(Rate(1, 1)) succeeds }
+  for slot in [10, 100, 101] {
+    while scheduler.now() < slot { _ = scheduler.step() }
+    expect scheduler.add(Rate(1, 1_000)) fails NoRoom { fits_at: none }
+  }
+}
+
+test "every share is freed even if the last task never ran" {
+  var scheduler = Scheduler(1)
+  a = scheduler.add(Rate(4, 5))
+  b = scheduler.add(Rate(1, 5))
+  expect scheduler.step() == [some(a)]
+  expect scheduler.remove(a) == 5
+  expect scheduler.add(Rate(1, 2)) fails NoRoom { fits_at: some(5) }
+  expect scheduler.remove(b) == 1
+  expect scheduler.add(Rate(1, 1)) succeeds
+}
+
+test "a share is held back while any task remains, even one that has never run" {
+  var scheduler = Scheduler(1)
+  a = scheduler.add(Rate(4, 5))
+  _ = scheduler.add(Rate(1, 5))
+  expect scheduler.step() == [some(a)]
+  expect scheduler.remove(a) == 5
+  expect scheduler.remove(a) is none
+  while scheduler.now() < 5 {
+    expect scheduler.add(Rate(1, 2)) fails NoRoom { fits_at: some(5) }
+    _ = scheduler.step()
+  }
+
+  expect scheduler.add(Rate(1, 2)) succeeds
+}
+
+test "a second batch starts as soon as the first has left, and runs as on a new scheduler" {
+  var scheduler = Scheduler(2)
+  a = scheduler.add(Rate(2, 3))
+  b = scheduler.add(Rate(2, 3))
+  c = scheduler.add(Rate(2, 3))
+  _ = scheduler.step()
+  expect scheduler.remove(c) == 1
+  expect scheduler.remove(a) == 3
+  expect scheduler.remove(b) == 1
+
+  d = scheduler.add(Rate(2, 3))
+  e = scheduler.add(Rate(2, 3))
+  f = scheduler.add(Rate(2, 3))
+  expect Set.of([a, b, c, d, e, f]).size == 6
+  expect [d, e, f].all(id => scheduler.task(id)?.joined_at == 1)
+  expect scheduler.step() == [some(d), some(e)]
+  expect scheduler.step() == [some(d), some(f)]
+  expect scheduler.step() == [some(e), some(f)]
+}
