@@ -42,6 +42,8 @@ pub type Scheduler { roster: Roster, shares: Shares, seating: Seating }
       and entry.key.1 < @roster.next_id
       and not @roster.tasks.has(entry.key.1)
   }
+  // With no tasks there's nobody to hold a share back for, so all the workers' time is spare.
+  claim if @roster.tasks.is_empty() { @shares.held_back.entries().size == 0 }
   // PD2 can go on meeting every deadline from here.
   claim @books().is_on_track()
   claim every method {
@@ -136,6 +138,9 @@ pub fn Scheduler.remove(edit self, id: TaskId) -> Int? {
       and lag(gone.rate, free - gone.joined_at, gone.runs) >= 0
       and (free == @now() or @shares.held_back.get((free, id)) == gone.rate)
   }
+
+  // The last task's share is free at once.
+  claim if result is some(free) and @roster.tasks.is_empty() { free == @now() }
 
   spec before = @books()
   proof books_are_sound(self)

@@ -83,7 +83,10 @@ fn Model.fits_at(self, slots: Int, period: Int) -> Int? {
 fn Model.remove(edit self, index: Int) -> Int {
   time = @now + first_time(wait => @jobs[index].may_leave_at(@now + wait))
   @jobs[index].free_at = time
-  time
+  if @jobs.any(job => job.free_at is none) { return time }
+
+  for edit job in @jobs { job.free_at = @now }
+  @now
 }
 
 fn Model.step(edit self) -> Set<TaskId> {
@@ -124,7 +127,7 @@ fn run_both(edit watch: Watch, edit model: Model, slots: Int) {
 }
 
 type Small = Int where 1 <= it <= 10
-type Action = add(Small, Small) | add_several(Small, Small) | remove(u8) | run(Small)
+type Action = add(Small, Small) | add_several(Small, Small) | remove(u8) | remove_all | run(Small)
 type Workers = Int where 1 <= it <= 4
 
 test "the scheduler agrees with a plain one" (workers: Workers, actions: List<Action>) {
@@ -136,6 +139,9 @@ test "the scheduler agrees with a plain one" (workers: Workers, actions: List<Ac
         add_to_both(edit watch, edit model, min(a, b), max(a, b))
       }
       :remove(pick) => remove_from_both(edit watch, edit model, pick)
+      :remove_all => for pick in 0..model.jobs.size {
+        remove_from_both(edit watch, edit model, pick)
+      }
       :run(slots) => run_both(edit watch, edit model, slots)
     }
   }
