@@ -115,6 +115,7 @@ pub fn Scheduler.add(edit self, rate: Rate) -> TaskId fails NoRoom {
 }
 
 // Stops a task at once, and returns the slot from which its share can be reused, which may be now.
+// Removing the last task frees every share at once, even those that were given a later slot.
 // Returns none if the task has already been removed.
 pub fn Scheduler.remove(edit self, id: TaskId) -> Int? {
   claim terminates
@@ -127,13 +128,17 @@ pub fn Scheduler.remove(edit self, id: TaskId) -> Int? {
   }
 
   claim @now() == (old self).now() and @workers() == (old self).workers()
-  claim every key: (Int, TaskId) {
-    key.1 == id or @shares.held_back.get(key) == (old @shares.held_back).get(key)
+  claim if not @roster.tasks.is_empty() {
+    every key: (Int, TaskId) {
+      key.1 == id or @shares.held_back.get(key) == (old @shares.held_back).get(key)
+    }
   }
 
-  // Its share is held back for just as long as the departure rule says. By then it has paid for
-  // every slot that the task ran.
-  claim if result is some(free) and (old self).task(id) is some(gone) {
+  // If any task remains, the share is held back for just as long as the departure rule says. By
+  // then it has paid for every slot that the task ran.
+  claim if result is some(free)
+      and not @roster.tasks.is_empty()
+      and (old self).task(id) is some(gone) {
     free == max(@now(), gone.may_leave_at())
       and lag(gone.rate, free - gone.joined_at, gone.runs) >= 0
       and (free == @now() or @shares.held_back.get((free, id)) == gone.rate)
@@ -146,6 +151,11 @@ pub fn Scheduler.remove(edit self, id: TaskId) -> Int? {
   proof books_are_sound(self)
   departing = try @roster.remove(id)
   @seating.forget(id)
+  if @roster.tasks.is_empty() {
+    @shares = Shares(@seating.workers)
+    return @roster.now
+  }
+
   free_at = max(@roster.now, departing.share_needed_until())
   @shares.hold_back(id, departing.rate, until: free_at)
   spec held = @shares.held_back.entries()
