@@ -130,7 +130,8 @@ pub fn Scheduler.remove(edit self, id: TaskId) -> Int? {
   claim @now() == (old self).now() and @workers() == (old self).workers()
   claim if not @roster.tasks.is_empty() {
     every key: (Int, TaskId) {
-      key.1 == id or @shares.held_back.get(key) == (old @shares.held_back).get(key)
+      (key.1 == id and result == key.0)
+        or @shares.held_back.get(key) == (old @shares.held_back).get(key)
     }
   }
 
