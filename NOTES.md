@@ -7,16 +7,14 @@
   which slot it would fit. That room isn't reserved for it.
 - **The spec promises even progress only for a fixed set.** Here it's also kept while tasks come and
   go, with each task's share counted from the slot at which it joined.
-- **Should a share be freed early when nobody could be harmed?** Here the departure rule only looks at
-  the task that leaves. If a lone task of 999,999/1,000,000 runs once and is removed, its worker refuses
-  a rate of 1/2 for a million slots. Freeing every share once no task is left would shorten that.
 - **Should an id from another scheduler be refused?** Here an id is just a number, so `remove` would
   silently stop this scheduler's task with that number. Refusing it needs a name for each scheduler.
 - **Does a refusal have to be as quick as a step?** Here it may go through every share that's held
   back, to find `fits_at`. A separate call for `fits_at` would make refusals quick.
 
 ## Rules that must always hold
-1. My task is never a whole slot behind its exact share, or a whole slot ahead of it.
+1. My task is never a whole slot behind its exact share, or a whole slot ahead of it, even if it joins
+   just after the scheduler was emptied. Its share is counted from the slot at which it joined.
 2. My task never runs on two workers in one slot.
 3. My task is accepted exactly when its rate fits the workers. Nothing is rounded, either way.
 4. Other tasks' coming and going never makes mine late: a departing task's share is held back until
@@ -24,6 +22,8 @@
 5. Each slot goes to the tasks that the PD2 rule picks.
 6. My task moves to another worker only if its own is taken by a task that ran there more recently.
    If there has always been a worker for each task, it never moves.
+7. A scheduler with no tasks accepts any set of rates that fits its workers, and no more, whatever ran
+   on it before.
 
 ## Other rules that a user would notice
 - Where PD2 has no preference, the task that joined first runs first.

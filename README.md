@@ -38,6 +38,11 @@ fn main() {
 The package runs nothing itself and reads no clock, so a slot is as long as you like.
 demo/main.stet shows a task that waits for a departing one's share.
 
+Removing the last task frees every share at once, and returns the current slot. So the slot that an
+earlier `remove` returned is the latest from which its share is free, and only the last task's removal
+brings it forward. The count of slots goes on and no id is reused, but otherwise the scheduler then
+answers as a new one would.
+
 ## How it works
 A task's work is cut into pieces of one slot. Each has a window, from the first slot in which running
 it wouldn't put the task a whole slot ahead, to the deadline at which it would be a whole slot behind.
@@ -46,10 +51,10 @@ overlaps the next one, and then the later *group deadline*, which is how far a d
 through a task whose rate is 1/2 or more: if it ran the piece in its last slot, and then ran in every
 slot, that's when it would first no longer be behind.
 
-A departing task may have run early, at the others' expense, so its share is held back. At a rate of
-1/2 or more, that's until the group deadline of the last piece that it ran. Otherwise it's until that
-piece's deadline, or one slot later if its window overlaps the next. At a rate near 0 or 1 that can
-be a whole period, even if no other task is left.
+A departing task may have run early, at the others' expense, so its share is held back while any task
+remains, even one that has never run. At a rate of 1/2 or more, that's until the group deadline of the
+last piece that it ran. Otherwise it's until that piece's deadline, or one slot later if its window
+overlaps the next. At a rate near 0 or 1 that can be a whole period.
 
 On average a step took about 0.5 µs with 21 tasks on 4 workers, and 4 µs with 105,000 on 8
 (test/scale.stet). Some calls take much longer:
@@ -68,9 +73,12 @@ On average a step took about 0.5 µs with 21 tasks on 4 workers, and 4 µs with 
   proof that PD2 is optimal and that the departure rule is safe, which optimality.stet explains.
 - No task runs on two workers in one slot.
 - A task is accepted exactly when its rate, the other tasks' rates and the shares that are held back
-  add up to no more than the workers. A refusal's `fits_at` is the first slot at which they would.
-- A departing task's share is held back until just the slot that's described above, which is the one
-  that `remove` returns. By then the share has paid for all the task's runs.
+  add up to no more than the workers. A refusal's `fits_at` is the first slot at which they would,
+  if no task came or went.
+- While any task remains, a departing task's share is held back until just the slot that's described
+  above, which is the one that `remove` returns. By then the share has paid for all the task's runs.
+- Removing the last task returns the current slot. A scheduler with no tasks holds no share back, so
+  it accepts any set of rates that fits its workers, and no more, whatever ran on it before.
 - Releases, deadlines, overlaps and group deadlines are the ones described above. A released task
   sits out only if every worker has a task that PD2 ranks higher, or ranks the same and joined first.
 - A task that runs in two slots in a row stays on its worker. After a pause it goes back to that
@@ -90,7 +98,8 @@ maps and big integers, such as at a map's limit of 2^32 - 1 tasks. `stet add` co
 check never fails.
 
 **Only tested:** that a rate and the spare time are kept in lowest terms, which `RateError` a bad
-rate gets, and which of several equally good workers a task gets. Speed is only measured.
+rate gets, which of several equally good workers a task gets, and that an emptied scheduler gives all
+the same answers as a new one. Speed is only measured.
 
 The tests also run every set that fills 1 to 3 workers with a common period of up to 9, random full
 sets, and sets that miss a deadline without a tie-breaker or with a share that's freed too soon.
