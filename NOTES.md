@@ -1,16 +1,7 @@
 # Notes
 
 ## Open questions about the spec
-- **Does a departing task finish anything?** The spec doesn't say. Here it stops at once, and only its
-  share lingers. A caller who wants it to have more slots removes it later.
-- **Should a task that doesn't fit yet wait in a queue?** Here it's refused, and the refusal says from
-  which slot it would fit. That room isn't reserved for it.
-- **The spec promises even progress only for a fixed set.** Here it's also kept while tasks come and
-  go, with each task's share counted from the slot at which it joined.
-- **Should an id from another scheduler be refused?** Here an id is just a number, so `remove` would
-  silently stop this scheduler's task with that number. Refusing it needs a name for each scheduler.
-- **Does a refusal have to be as quick as a step?** Here it may go through every share that's held
-  back, to find `fits_at`. A separate call for `fits_at` would make refusals quick.
+None.
 
 ## Rules that must always hold
 1. My task is never a whole slot behind its exact share, or a whole slot ahead of it, even if it joins
@@ -32,7 +23,6 @@
   failing that the lowest-numbered one that's left in this slot. That's its worker from then on.
 - A task that's removed before it has ever run frees its share at once.
 - To change a rate, remove the task and add another. No lag is carried over.
-- A `TaskId` is never reused. It only has meaning in the scheduler that gave it out, and its copies.
 - A scheduler may have no workers, and then refuses every task. Its memory and each step's time grow
   with the number of workers, even idle ones.
 - Slots and ids are counted up to 2^56, and a call that would go past that panics.

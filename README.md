@@ -29,7 +29,7 @@ fn main() {
 |-|-|
 | `Rate(slots, period)` | Makes a rate. It fails with a `RateError` unless 1 ≤ slots ≤ period ≤ 10^18. |
 | `Scheduler(workers)` | Makes a scheduler with no tasks, at slot 0. |
-| `add(rate)` | Starts a task now, and returns its `TaskId`. If the rate doesn't fit, it fails with `NoRoom`, whose `fits_at` is the slot from which it would, or none if a task has to be removed first. |
+| `add(rate)` | Starts a task now, and returns its `TaskId`. If the rate doesn't fit, it fails with `NoRoom`, whose `fits_at` is the slot from which it would, or none if a task has to be removed first. That room isn't reserved for it. |
 | `step()` | Fills one slot. It returns each worker's task, or none for a worker that's idle. |
 | `remove(id)` | Stops a task at once, and returns the slot from which its share can be reused. It returns none if the task is already gone. |
 | `task(id)` | Returns a task's `rate`, `joined_at` and `runs`, and the `window` of its next piece. |
@@ -42,6 +42,9 @@ Removing the last task frees every share at once, and returns the current slot. 
 earlier `remove` returned is the latest from which its share is free, and only the last task's removal
 brings it forward. The count of slots goes on and no id is reused, but otherwise the scheduler then
 answers as a new one would.
+
+**Only use a `TaskId` with the scheduler that gave it out.** An id from another scheduler isn't refused.
+It's taken for this scheduler's task of the same number, so `remove` would stop that task.
 
 ## How it works
 A task's work is cut into pieces of one slot. Each has a window, from the first slot in which running

@@ -30,6 +30,14 @@ test "with no workers, nothing fits" {
   expect scheduler.step().is_empty()
 }
 
+test "an id from another scheduler is taken for this one's task of the same number" {
+  var scheduler = Scheduler(1), other = Scheduler(1)
+  own = scheduler.add(Rate(1, 2))
+  foreign = other.add(Rate(1, 3))
+  expect scheduler.task(foreign)?.rate == Rate(1, 2)
+  expect scheduler.remove(foreign) == 0 and scheduler.task(own) is none
+}
+
 test "tasks that could each have a worker don't move, though they joined at different times" {
   periods = [5, 7, 11, 13, 17, 19, 23, 29]
   var scheduler = Scheduler(8), homes = Map<TaskId, Int>(), moves = 0
