@@ -23,6 +23,7 @@ None.
   failing that the lowest-numbered one that's left in this slot. That's its worker from then on.
 - A task that's removed before it has ever run frees its share at once.
 - To change a rate, remove the task and add another. No lag is carried over.
+- A `TaskId` names the same task in a later copy of its scheduler.
 - A scheduler may have no workers, and then refuses every task. Its memory and each step's time grow
   with the number of workers, even idle ones.
 - Slots and ids are counted up to 2^56, and a call that would go past that panics.
