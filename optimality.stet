@@ -17,16 +17,10 @@ import ./backlog {
 import ./roster { are_most_urgent, counts_runs, due_count, keeps_order, load }
 import ./shares { Held, total }
 import ./task { Task, TaskId, are_distinct }
-import ./ticks { becomes_whole, is_whole, stays_whole, tick_size, ticks }
+import ./ticks { tick_size, ticks, ticks_per_slot }
 
 // The parts of a scheduler that this proof is about.
-pub spec data Books {
-  now: Size,
-  workers: Int,
-  tasks: Map<TaskId, Task>,
-  held: List<Held>,
-  scale: Int,
-}
+pub spec data Books { now: Size, workers: Int, tasks: Map<TaskId, Task>, held: List<Held> }
 
 pub spec fn Books.is_on_track(self) -> Bool {
   opaque
@@ -37,26 +31,24 @@ pub spec fn Books.is_on_track(self) -> Bool {
 }
 
 pub spec fn Books.tasks_backlog(self, cutoff: Cutoff) -> Int {
-  @tasks.entry_list().sum(entry => task_ticks(entry.value, @now, cutoff, @scale))
+  @tasks.entry_list().sum(entry => task_ticks(entry.value, @now, cutoff))
 }
 
 pub spec fn Books.shares_backlog(self, cutoff: Cutoff) -> Int {
-  @held.sum(entry => held_ticks(entry, @now, cutoff, @scale))
+  @held.sum(entry => held_ticks(entry, @now, cutoff))
 }
 
-pub spec fn task_ticks(task: Task, now: Int, cutoff: Cutoff, scale: Int) -> Int {
-  backlog(task, now, cutoff) * tick_size(task.rate, scale)
+pub spec fn task_ticks(task: Task, now: Int, cutoff: Cutoff) -> Int {
+  backlog(task, now, cutoff) * tick_size(task.rate)
 }
 
-pub spec fn held_ticks(entry: Held, now: Int, cutoff: Cutoff, scale: Int) -> Int {
-  held_backlog(entry.value, entry.key.0, now, cutoff) * tick_size(entry.value, scale)
+pub spec fn held_ticks(entry: Held, now: Int, cutoff: Cutoff) -> Int {
+  held_backlog(entry.value, entry.key.0, now, cutoff) * tick_size(entry.value)
 }
 
 pub spec fn Books.is_sound(self) -> Bool {
-  @scale > 0
-    and (every _, task in @tasks { task.is_even_at(@now) and is_whole(task.rate, @scale) })
-    and (every entry in @held { is_whole(entry.value, @scale) })
-    and load(@tasks, @scale) + total(@held, @scale) <= @workers * @scale
+  (every _, task in @tasks { task.is_even_at(@now) })
+    and load(@tasks) + total(@held) <= @workers * ticks_per_slot()
     and @is_on_track()
 }
 
@@ -65,23 +57,20 @@ pub proof fn few_are_due(books: Books) {
   require books.is_sound()
   claim due_count(books.tasks, books.now) <= books.workers
 
-  (now, scale, cutoff) = (books.now, books.scale, Cutoff.for_due(books.now))
+  (now, scale, cutoff) = (books.now, ticks_per_slot(), Cutoff.for_due(books.now))
   entries = books.tasks.entry_list()
   prove every entry in entries {
     scale * Int(entry.value.window.deadline <= now + 1)
-      <= task_ticks(entry.value, now, cutoff, scale) + ticks(entry.value.rate, scale)
+      <= task_ticks(entry.value, now, cutoff) + ticks(entry.value.rate)
   } by {
     due_piece_is_backlog(entry.value, now)
   }
 
-  prove every entry in books.held {
-    0 <= held_ticks(entry, now, cutoff, scale) + ticks(entry.value, scale)
-  }
+  prove every entry in books.held { 0 <= held_ticks(entry, now, cutoff) + ticks(entry.value) }
 
   count_scales(entries, entry => entry.value.window.deadline <= now + 1, scale)
-  prove scale * due_count(books.tasks, now)
-    <= books.tasks_backlog(cutoff) + load(books.tasks, scale)
-  prove 0 <= books.shares_backlog(cutoff) + total(books.held, scale)
+  prove scale * due_count(books.tasks, now) <= books.tasks_backlog(cutoff) + load(books.tasks)
+  prove 0 <= books.shares_backlog(cutoff) + total(books.held)
 }
 
 proof fn count_scales<T: Exact>(items: [T], passes: fn(T) -> Bool, scale: Int) {
@@ -91,7 +80,6 @@ proof fn count_scales<T: Exact>(items: [T], passes: fn(T) -> Bool, scale: Int) {
 // Whether `after` is what PD2 makes of `before` in one slot.
 pub spec fn is_slot_after(after: Books, before: Books, picks: [TaskId]) -> Bool {
   after.now == before.now + 1
-    and after.scale == before.scale
     and after.held == before.held.filter(entry => entry.key.0 > after.now)
     and are_distinct(picks)
     and are_most_urgent(picks, before.tasks, before.now, before.workers)
@@ -131,15 +119,13 @@ proof fn filled_slot_pays(after: Books, before: Books, picks: [TaskId], cutoff: 
   require before.is_sound(), is_slot_after(after, before, picks)
   require cutoff.is_after(after.now), is_filled(before, picks, cutoff)
   claim after.tasks_backlog(cutoff)
-    <= before.tasks_backlog(cutoff)
-      + load(before.tasks, before.scale)
-      - before.workers * before.scale
+    <= before.tasks_backlog(cutoff) + load(before.tasks) - before.workers * ticks_per_slot()
 
-  (now, scale, entries) = (before.now, before.scale, before.tasks.entry_list())
+  (now, scale, entries) = (before.now, ticks_per_slot(), before.tasks.entry_list())
   prove every i, entry in entries {
-    task_ticks(after.tasks.entry_list()[i].value, now + 1, cutoff, scale)
-      <= task_ticks(entry.value, now, cutoff, scale)
-        + ticks(entry.value.rate, scale)
+    task_ticks(after.tasks.entry_list()[i].value, now + 1, cutoff)
+      <= task_ticks(entry.value, now, cutoff)
+        + ticks(entry.value.rate)
         - scale * Int(picks.has(entry.key))
   } by {
     backlog_follows_runs(
@@ -156,14 +142,14 @@ proof fn filled_slot_pays(after: Books, before: Books, picks: [TaskId], cutoff: 
   sums_compare(
     after.tasks.entry_list(),
     entries,
-    entry => task_ticks(entry.value, now + 1, cutoff, scale),
-    entry => task_ticks(entry.value, now, cutoff, scale)
-      + ticks(entry.value.rate, scale)
+    entry => task_ticks(entry.value, now + 1, cutoff),
+    entry => task_ticks(entry.value, now, cutoff)
+      + ticks(entry.value.rate)
       - scale * Int(picks.has(entry.key)),
   )
   prove after.tasks_backlog(cutoff)
     <= before.tasks_backlog(cutoff)
-      + load(before.tasks, scale)
+      + load(before.tasks)
       - scale * entries.count(entry => picks.has(entry.key))
 }
 
@@ -177,7 +163,7 @@ proof fn open_slot_clears(after: Books, before: Books, picks: [TaskId], cutoff: 
   require cutoff.is_after(after.now), not is_filled(before, picks, cutoff)
   claim after.tasks_backlog(cutoff) <= before.tasks_backlog(cutoff.for_last_slot(before.now))
 
-  (now, scale, entries) = (before.now, before.scale, before.tasks.entry_list())
+  (now, entries) = (before.now, before.tasks.entry_list())
   prove every id, task in before.tasks {
     picks.has(id) or task.window.release > now or not cutoff.includes_next(task)
   } by {
@@ -187,8 +173,8 @@ proof fn open_slot_clears(after: Books, before: Books, picks: [TaskId], cutoff: 
   }
 
   prove every i, entry in entries {
-    task_ticks(after.tasks.entry_list()[i].value, now + 1, cutoff, scale)
-      <= task_ticks(entry.value, now, cutoff.for_last_slot(now), scale)
+    task_ticks(after.tasks.entry_list()[i].value, now + 1, cutoff)
+      <= task_ticks(entry.value, now, cutoff.for_last_slot(now))
   } by {
     backlog_clears(
       entry.value,
@@ -201,89 +187,46 @@ proof fn open_slot_clears(after: Books, before: Books, picks: [TaskId], cutoff: 
 }
 
 proof fn shares_move_on(after: Books, before: Books, cutoff: Cutoff) {
-  require after.now == before.now + 1, after.scale == before.scale, cutoff.is_after(after.now)
+  require after.now == before.now + 1, cutoff.is_after(after.now)
   require after.held == before.held.filter(entry => entry.key.0 > after.now)
-  require every entry in before.held { is_whole(entry.value, before.scale) }
-  claim after.shares_backlog(cutoff)
-    <= before.shares_backlog(cutoff) + total(before.held, before.scale)
+  claim after.shares_backlog(cutoff) <= before.shares_backlog(cutoff) + total(before.held)
   claim after.shares_backlog(cutoff) <= before.shares_backlog(cutoff.for_last_slot(before.now))
 
-  (now, scale) = (before.now, before.scale)
+  now = before.now
   prove every entry in before.held {
-    held_ticks(entry, now + 1, cutoff, scale)
-        <= held_ticks(entry, now, cutoff, scale) + ticks(entry.value, scale)
-      and held_ticks(entry, now + 1, cutoff, scale)
-        <= held_ticks(entry, now, cutoff.for_last_slot(now), scale)
+    held_ticks(entry, now + 1, cutoff) <= held_ticks(entry, now, cutoff) + ticks(entry.value)
+      and held_ticks(entry, now + 1, cutoff) <= held_ticks(entry, now, cutoff.for_last_slot(now))
   } by {
     held_backlog_moves_on(entry.value, entry.key.0, now, cutoff)
   }
 }
 
-proof fn freeing_keeps_backlog(held: [Held], now: Int, cutoff: Cutoff, scale: Int) {
-  claim held.filter(entry => entry.key.0 > now).sum(entry => held_ticks(entry, now, cutoff, scale))
-    == held.sum(entry => held_ticks(entry, now, cutoff, scale))
+proof fn freeing_keeps_backlog(held: [Held], now: Int, cutoff: Cutoff) {
+  claim held.filter(entry => entry.key.0 > now).sum(entry => held_ticks(entry, now, cutoff))
+    == held.sum(entry => held_ticks(entry, now, cutoff))
 }
 
 pub proof fn join_stays_on_track(after: Books, before: Books, id: TaskId, task: Task) {
   require before.is_sound(), task.runs == 0, task.joined_at == before.now
   require after.now == before.now, after.held == before.held
-  require after.scale == before.scale * task.rate.period
   require after.tasks.entry_list()
     == before.tasks.entry_list() + [MapEntry { key: id, value: task }]
   claim after.is_on_track()
 
-  finer = Books { ..before, scale: after.scale }
   prove every cutoff: Cutoff {
     if cutoff.is_after(after.now) {
       after.tasks_backlog(cutoff) + after.shares_backlog(cutoff) <= 0
     }
   } by {
-    // Finer ticks don't change the total's sign, and the new task adds nothing to it.
+    // The new task adds nothing to the total.
     joins_without_backlog(task, cutoff)
-    backlog_scales(finer, before, task.rate.period, cutoff)
     prove before.tasks_backlog(cutoff) + before.shares_backlog(cutoff) <= 0
-    prove finer.tasks_backlog(cutoff) + finer.shares_backlog(cutoff) <= 0
   }
-}
-
-proof fn backlog_scales(finer: Books, books: Books, factor: Int, cutoff: Cutoff) {
-  require books.is_sound(),
-    factor > 0,
-    identical(finer, Books { ..books, scale: books.scale * factor })
-  claim finer.tasks_backlog(cutoff) == factor * books.tasks_backlog(cutoff)
-  claim finer.shares_backlog(cutoff) == factor * books.shares_backlog(cutoff)
-
-  (now, scale) = (books.now, books.scale)
-  prove every entry in books.tasks.entry_list() {
-    task_ticks(entry.value, now, cutoff, finer.scale)
-      == factor * task_ticks(entry.value, now, cutoff, scale)
-  } by {
-    stays_whole(entry.value.rate, scale, factor)
-  }
-
-  prove every entry in books.held {
-    held_ticks(entry, now, cutoff, finer.scale) == factor * held_ticks(entry, now, cutoff, scale)
-  } by {
-    stays_whole(entry.value, scale, factor)
-  }
-
-  sum_scaled(
-    books.tasks.entry_list(),
-    factor,
-    entry => task_ticks(entry.value, now, cutoff, scale),
-    entry => task_ticks(entry.value, now, cutoff, finer.scale),
-  )
-  sum_scaled(
-    books.held,
-    factor,
-    entry => held_ticks(entry, now, cutoff, scale),
-    entry => held_ticks(entry, now, cutoff, finer.scale),
-  )
 }
 
 // `held` is the shares that are held back, with the departing task's, before any is freed.
 pub proof fn departure_stays_on_track(after: Books, before: Books, held: [Held], share: Held) {
-  require before.is_sound(), after.now == before.now, after.scale == before.scale
+  require before.is_sound(), after.now == before.now
   require before.tasks.get(share.key.1) is some(task)
     and share.value == task.rate
     and share.key.0 == max(before.now, task.may_leave_at())
@@ -292,25 +235,25 @@ pub proof fn departure_stays_on_track(after: Books, before: Books, held: [Held],
   require after.held == held.filter(entry => entry.key.0 > after.now)
   claim after.is_on_track()
 
-  (now, scale, task) = (before.now, before.scale, before.tasks[share.key.1])
+  (now, task) = (before.now, before.tasks[share.key.1])
   prove every cutoff: Cutoff {
     if cutoff.is_after(now) {
       after.tasks_backlog(cutoff) + after.shares_backlog(cutoff) <= 0
     }
   } by {
     leaves_without_backlog(task, now, cutoff)
-    freeing_keeps_backlog(held, now, cutoff, scale)
-    permutation_sum(held, before.held + [share], entry => held_ticks(entry, now, cutoff, scale))
+    freeing_keeps_backlog(held, now, cutoff)
+    permutation_sum(held, before.held + [share], entry => held_ticks(entry, now, cutoff))
     map_sum_without(
       before.tasks.entry_list(),
       share.key.1,
-      entry => task_ticks(entry.value, now, cutoff, scale),
+      entry => task_ticks(entry.value, now, cutoff),
     )
     prove after.tasks_backlog(cutoff)
-      == before.tasks_backlog(cutoff) - task_ticks(task, now, cutoff, scale)
+      == before.tasks_backlog(cutoff) - task_ticks(task, now, cutoff)
     prove after.shares_backlog(cutoff)
-      == before.shares_backlog(cutoff) + held_ticks(share, now, cutoff, scale)
-    prove held_ticks(share, now, cutoff, scale) <= task_ticks(task, now, cutoff, scale)
+      == before.shares_backlog(cutoff) + held_ticks(share, now, cutoff)
+    prove held_ticks(share, now, cutoff) <= task_ticks(task, now, cutoff)
     prove before.tasks_backlog(cutoff) + before.shares_backlog(cutoff) <= 0
   }
 }

@@ -10,14 +10,14 @@ import ./optimality {
   Books, departure_stays_on_track, few_are_due, join_stays_on_track, slot_stays_on_track,
 }
 import ./rate
-import ./roster { Roster, load, load_scales, runs_keep_load }
+import ./roster { Roster, load, runs_keep_load }
 import ./seating {
   Seat, Seating, are_apart, fills_vacancies_first, has_nobody_twice, is_only_moved_for_cause,
   seats_are_counted, tasks_stay_apart,
 }
-import ./shares { Shares, spare_is_not_negative, total_at, total_at_bounds }
+import ./shares { Shares, total_at, total_at_bounds }
 import ./task { goes_first, out_of_numbers }
-import ./ticks { becomes_whole, is_whole }
+import ./ticks { ticks, ticks_per_slot }
 import ./window { lag }
 
 pub type NoRoom = shares.NoRoom
@@ -33,9 +33,7 @@ pub type Scheduler { roster: Roster, shares: Shares, seating: Seating }
   claim @roster.is_even()
   claim every id, seat in @seating.seats { @roster.tasks.has(id) and seat.slot < @roster.now }
   // The spare time is the workers', less the tasks' rates and the shares that are held back.
-  claim every _, task in @roster.tasks { is_whole(task.rate, @shares.ledger.scale) }
-  claim @shares.ledger.unused
-    == @seating.workers * @shares.ledger.scale - load(@roster.tasks, @shares.ledger.scale)
+  claim @shares.unused() == @seating.workers * ticks_per_slot() - load(@roster.tasks)
   // A share is only held back for a task that has left, and until a later slot.
   claim every entry in @shares.held_back.entries() {
     entry.key.0 > @roster.now
@@ -53,9 +51,8 @@ pub type Scheduler { roster: Roster, shares: Shares, seating: Seating }
 // Whether the tasks' rates, the shares that are still held back at this slot and one more rate add
 // up to no more than the workers.
 spec fn Scheduler.has_room_at(self, slot: Int, rate: Rate) -> Bool {
-  scale = @shares.ledger.scale
-  taken = load(@roster.tasks, scale) + total_at(@shares.held_back.entries(), slot, scale)
-  taken * rate.period + rate.slots * scale <= @seating.workers * scale * rate.period
+  taken = load(@roster.tasks) + total_at(@shares.held_back.entries(), slot)
+  taken + ticks(rate) <= @seating.workers * ticks_per_slot()
 }
 
 pub fn Scheduler.new(workers: Size) -> Scheduler {
@@ -102,10 +99,7 @@ pub fn Scheduler.add(edit self, rate: Rate) -> TaskId fails NoRoom {
     }
   }
 
-  spec scale = @shares.ledger.scale
-  proof total_at_bounds(@shares.held_back.entries(), @roster.now, scale)
-  proof load_scales(@roster.tasks, scale, rate.period)
-  proof becomes_whole(rate, scale)
+  proof total_at_bounds(@shares.held_back.entries(), @roster.now)
   spec before = @books()
   proof books_are_sound(self)
   @shares.reserve(rate)
@@ -244,7 +238,7 @@ pub fn Scheduler.step(edit self) -> List<TaskId?> {
   proof few_are_due(before)
   slot = @now()
   picks = @roster.run_slot(@workers())
-  proof runs_keep_load(@roster.tasks, old @roster.tasks, picks, @shares.ledger.scale)
+  proof runs_keep_load(@roster.tasks, old @roster.tasks, picks)
   @shares.free_due(@roster.now)
   proof slot_stays_on_track(@books(), before, picks)
   prove every id, _ in @seating.seats { @roster.tasks.has(id) }
@@ -263,12 +257,7 @@ spec fn Scheduler.books(self) -> Books {
     workers: @seating.workers,
     tasks: @roster.tasks,
     held: @shares.held_back.entries(),
-    scale: @shares.ledger.scale,
   }
 }
 
-proof fn books_are_sound(scheduler: Scheduler) {
-  claim scheduler.books().is_sound()
-
-  spare_is_not_negative(scheduler.shares)
-}
+proof fn books_are_sound(scheduler: Scheduler) { claim scheduler.books().is_sound() }

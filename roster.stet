@@ -5,7 +5,7 @@ part proofs/roster
 import sorted { SortedMap }
 import ./rate { Rate }
 import ./task { Rank, Task, TaskId, are_distinct, out_of_numbers, stays_even }
-import ./ticks { is_whole, stays_whole, ticks }
+import ./ticks { ticks }
 import ./window { max_count }
 
 // Each task is in one of the two queues, so a slot never has to look at all the tasks.
@@ -39,8 +39,8 @@ pub spec fn Roster.is_even(self) -> Bool {
 }
 
 // The ticks of each slot that the tasks' rates add up to.
-pub spec fn load(tasks: Map<TaskId, Task>, scale: Int) -> Int {
-  tasks.entry_list().sum(entry => ticks(entry.value.rate, scale))
+pub spec fn load(tasks: Map<TaskId, Task>) -> Int {
+  tasks.entry_list().sum(entry => ticks(entry.value.rate))
 }
 
 // How many of the tasks have to run in this slot.

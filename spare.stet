@@ -6,62 +6,78 @@ part proofs/spare
 
 import big { Integer }
 import ./rate { Rate }
-import ./ticks { is_whole, ticks }
+import ./ticks { tick_size, ticks, ticks_per_slot }
+
+spec data Ticks { count: Int }
 
 // A number of workers. It's kept in lowest terms, so tasks that have left don't make it longer.
-pub type Spare { pub readonly numerator: Integer, pub readonly denominator: Integer }
-  claim @numerator.value() >= 0 and @denominator.value() > 0
+pub type Spare { numerator: Integer, denominator: Integer, amount: ProofOnly<Ticks> }
+  claim @denominator.value() > 0
+  claim @numerator.value() * ticks_per_slot() == @amount.count * @denominator.value()
 
-// Whether it's exactly `count` ticks in each slot.
-pub spec fn Spare.amounts_to(self, count: Int, scale: Int) -> Bool {
-  scale > 0 and @numerator.value() * scale == count * @denominator.value()
-}
+// The ticks that it amounts to in each slot.
+pub spec fn Spare.ticks(self) -> Int { @amount.count }
 
 pub fn Spare.new(workers: Size) -> Spare {
-  claim result.numerator.value() == workers and result.denominator.value() == 1
+  claim result.ticks() == workers * ticks_per_slot()
 
-  Spare { numerator: Integer.from_int(workers), denominator: Integer.from_int(1) }
+  Spare {
+    numerator: Integer.from_int(workers),
+    denominator: Integer.from_int(1),
+    amount: proof_only(Ticks { count: workers * ticks_per_slot() }),
+  }
 }
 
 pub fn Spare.covers(self, rate: Rate) -> Bool {
-  claim result == (@numerator.value() * rate.period >= @denominator.value() * rate.slots)
+  claim result == (@ticks() >= ticks(rate))
 
+  proof compares_in_ticks(
+    @numerator.value(),
+    @denominator.value(),
+    @ticks(),
+    rate.slots,
+    rate.period,
+    ticks(rate),
+    ticks_per_slot(),
+  )
   @numerator.mul_int(rate.period).compare(@denominator.mul_int(rate.slots)) >= 0
 }
 
 // Returns what's left once `rate` is taken, or none if there isn't that much.
 pub fn Spare.minus(self, rate: Rate) -> Spare? {
-  claim (result is not none) == @covers(rate)
-  claim if result is some(left) { is_sum(left, self, -rate.slots, rate.period) }
+  claim (result is not none) == (@ticks() >= ticks(rate))
+  claim if result is some(left) { left.ticks() == @ticks() - ticks(rate) }
 
-  if @covers(rate) { @add(-rate.slots, rate.period) } else { none }
+  if @covers(rate) { @add(-rate.slots, rate) } else { none }
 }
 
 pub fn Spare.plus(self, rate: Rate) -> Spare {
-  claim is_sum(result, self, rate.slots, rate.period)
+  claim result.ticks() == @ticks() + ticks(rate)
 
-  @add(rate.slots, rate.period)
+  @add(rate.slots, rate)
 }
 
-// Whether `sum` is exactly `spare + slots/period`.
-pub spec fn is_sum(sum: Spare, spare: Spare, slots: Int, period: Int) -> Bool {
-  sum.numerator.value() * (spare.denominator.value() * period)
-    == (spare.numerator.value() * period + slots * spare.denominator.value())
-      * sum.denominator.value()
-}
+// Adds so many slots in each of the rate's periods. Only a factor that the two denominators share
+// can cancel (Knuth, TAOCP 4.5.1), so this takes time in proportion to the fraction's length.
+fn Spare.add(self, slots: Int, rate: Rate) -> Spare {
+  claim result.ticks() == @ticks() + slots * tick_size(rate)
 
-// Only a factor that the two denominators share can cancel (Knuth, TAOCP 4.5.1), so this takes time
-// in proportion to the fraction's length.
-fn Spare.add(self, slots: Int, period: Int) -> Spare {
-  require period > 0
-  proved require @numerator.value() * period + slots * @denominator.value() >= 0
-  claim is_sum(result, self, slots, period)
-
-  (own_part, period_part, shared) = cancel(@denominator, period)
+  (own_part, period_part, shared) = cancel(@denominator, rate.period)
   total = @numerator.mul_int(period_part).add(own_part.mul_int(slots))
-  prove total.value() * shared == @numerator.value() * period + slots * @denominator.value()
+  spec unreduced = @numerator.value() * rate.period + slots * @denominator.value()
+  prove total.value() * shared == unreduced
   (numerator, shared_part, _) = cancel(total, shared)
-  Spare { numerator, denominator: own_part.mul_int(period_part * shared_part) }
+  denominator = own_part.mul_int(period_part * shared_part)
+  spec count = @ticks() + slots * tick_size(rate)
+  proof cross_multiplies(
+    numerator.value(),
+    denominator.value(),
+    unreduced,
+    @denominator.value() * rate.period,
+    count,
+    ticks_per_slot(),
+  )
+  Spare { numerator, denominator, amount: proof_only(Ticks { count }) }
 }
 
 // Divides both numbers by their greatest common divisor, and returns them, followed by that

@@ -1,35 +1,45 @@
-// Lets claims add up rates as whole numbers. They cut a slot into `scale` ticks, where that's a
-// multiple of every period concerned, so that each rate is a whole number of ticks in a slot.
+// Lets claims add up rates as whole numbers. They cut a slot into so many ticks that every rate is
+// a whole number of them. The code never works that number out.
 
-import ./rate { Rate }
+import ./rate { Rate, max_period }
 
-pub spec fn is_whole(rate: Rate, scale: Int) -> Bool { scale > 0 and scale % rate.period == 0 }
-
-// The number of ticks in 1/period of a slot.
-pub spec fn tick_size(rate: Rate, scale: Int) -> Int {
+pub spec fn ticks_per_slot() -> Int {
   opaque
 
-  claim if is_whole(rate, scale) { result > 0 and result * rate.period == scale }
+  claim result > 0
 
-  scale / rate.period
+  factorial(max_period)
+}
+
+// The number of ticks in 1/period of a slot.
+pub spec fn tick_size(rate: Rate) -> Int {
+  opaque
+
+  claim result > 0 and result * rate.period == ticks_per_slot()
+
+  factorial_without(max_period, rate.period)
 }
 
 // The number of ticks that a rate takes from each slot.
-pub spec fn ticks(rate: Rate, scale: Int) -> Int {
-  claim if is_whole(rate, scale) { result > 0 and result * rate.period == rate.slots * scale }
+pub spec fn ticks(rate: Rate) -> Int {
+  claim result > 0 and result * rate.period == rate.slots * ticks_per_slot()
 
-  rate.slots * tick_size(rate, scale)
+  rate.slots * tick_size(rate)
 }
 
-// To make room for a new period, each tick is cut into that many.
-pub proof fn stays_whole(rate: Rate, scale: Int, factor: Int) {
-  require is_whole(rate, scale), factor > 0
-  claim is_whole(rate, scale * factor)
-  claim tick_size(rate, scale * factor) == factor * tick_size(rate, scale)
-  claim ticks(rate, scale * factor) == factor * ticks(rate, scale)
+spec fn factorial(n: Int) -> Int {
+  opaque
+
+  claim result > 0
+
+  if n <= 0 { 1 } else { n * factorial(n - 1) }
 }
 
-pub proof fn becomes_whole(rate: Rate, scale: Int) {
-  require scale > 0
-  claim is_whole(rate, scale * rate.period) and tick_size(rate, scale * rate.period) == scale
+spec fn factorial_without(n: Int, factor: Int) -> Int {
+  opaque
+
+  require 1 <= factor <= n
+  claim result > 0 and result * factor == factorial(n)
+
+  if n == factor { factorial(n - 1) } else { n * factorial_without(n - 1, factor) }
 }

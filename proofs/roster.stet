@@ -2,27 +2,9 @@
 
 part of roster
 
-pub proof fn load_scales(tasks: Map<TaskId, Task>, scale: Int, factor: Int) {
-  require factor > 0, every _, task in tasks { is_whole(task.rate, scale) }
-  claim every _, task in tasks { is_whole(task.rate, scale * factor) }
-  claim load(tasks, scale * factor) == factor * load(tasks, scale)
-
-  sum_scaled(
-    tasks.entry_list(),
-    factor,
-    entry => ticks(entry.value.rate, scale),
-    entry => ticks(entry.value.rate, scale * factor),
-  )
-}
-
-pub proof fn runs_keep_load(
-  after: Map<TaskId, Task>,
-  before: Map<TaskId, Task>,
-  picks: [TaskId],
-  scale: Int,
-) {
+pub proof fn runs_keep_load(after: Map<TaskId, Task>, before: Map<TaskId, Task>, picks: [TaskId]) {
   require counts_runs(after, before, picks), keeps_order(after, before)
-  claim load(after, scale) == load(before, scale)
+  claim load(after) == load(before)
 
   prove every i, entry in before.entry_list() {
     after.entry_list()[i].value.rate == entry.value.rate
