@@ -16,12 +16,14 @@ pub spec fn Cutoff.is_after(self, now: Int) -> Bool { now < @deadline <= @behind
 pub spec fn Cutoff.includes(self, task: Task, piece: Int) -> Bool {
   require piece >= 0
 
-  due = task.joined_at + due_after(task.rate, piece)
+  due = task.rate_since + due_after(task.rate, piece)
   due < @deadline
-    or (due == @deadline and task.joined_at + caught_up_after(task.rate, piece) > @behind_at)
+    or (due == @deadline and task.rate_since + caught_up_after(task.rate, piece) > @behind_at)
 }
 
-pub spec fn Cutoff.includes_next(self, task: Task) -> Bool { @includes(task, task.runs + 1) }
+pub spec fn Cutoff.includes_next(self, task: Task) -> Bool {
+  @includes(task, task.runs_at_rate + 1)
+}
 
 // If a slot isn't filled with pieces within this cutoff, every one that's released gets to run. A
 // task can then only be left behind by a piece that ran in its last slot, and overlaps the next.
@@ -34,12 +36,12 @@ pub spec fn Cutoff.for_last_slot(self, now: Int) -> Cutoff {
 pub spec fn backlog(task: Task, now: Int, cutoff: Cutoff) -> Int {
   opaque
 
-  behind = lag(task.rate, now - task.joined_at, task.runs)
+  behind = task.lag_at(now)
   if cutoff.includes_next(task) { return behind }
 
   // With none of those pieces left, it's ahead until its share has paid for the last of them. And
   // while it isn't free to leave, its share of this slot can't go to a new task.
-  ahead = if cutoff.includes(task, task.runs) { min(behind, 0) } else { 0 }
+  ahead = if cutoff.includes(task, task.runs_at_rate) { min(behind, 0) } else { 0 }
   if cutoff.deadline > now + 1 and task.may_leave_at() > now {
     min(ahead, -task.rate.slots)
   } else {
@@ -65,8 +67,8 @@ pub spec fn is_even_step(before: Task, after: Task, now: Int, has_run: Bool) -> 
 }
 
 pub proof fn joins_without_backlog(task: Task, cutoff: Cutoff) {
-  require task.runs == 0
-  claim backlog(task, task.joined_at, cutoff) <= 0
+  require task.runs_at_rate == 0
+  claim backlog(task, task.rate_since, cutoff) <= 0
 }
 
 // This is what makes the departure rule safe.
@@ -77,7 +79,7 @@ pub proof fn leaves_without_backlog(task: Task, now: Int, cutoff: Cutoff) {
 
   unfold backlog(task, now, cutoff)
   unfold held_backlog(task.rate, max(now, task.may_leave_at()), now, cutoff)
-  pieces_follow(task.rate, task.runs)
+  pieces_follow(task.rate, task.runs_at_rate)
 }
 
 // A slot adds no more than a task's rate to its backlog, and a run within the cutoff takes a whole
@@ -101,8 +103,8 @@ pub proof fn backlog_clears(before: Task, after: Task, now: Int, has_run: Bool, 
   require has_run or before.window.release > now or not cutoff.includes_next(before)
   claim backlog(after, now + 1, cutoff) <= backlog(before, now, cutoff.for_last_slot(now))
 
-  pieces_follow(before.rate, before.runs)
-  pieces_follow(before.rate, before.runs + 1)
+  pieces_follow(before.rate, before.runs_at_rate)
+  pieces_follow(before.rate, before.runs_at_rate + 1)
 }
 
 pub proof fn held_backlog_moves_on(rate: Rate, until: Int, now: Int, cutoff: Cutoff) {
@@ -137,11 +139,11 @@ pub proof fn due_piece_is_backlog(task: Task, now: Size) {
 
 proof fn window_matches(task: Task) {
   spec window = task.window
-  claim window.deadline == task.joined_at + due_after(task.rate, task.runs + 1)
-  claim task.joined_at + caught_up_after(task.rate, task.runs + 1)
+  claim window.deadline == task.rate_since + due_after(task.rate, task.runs_at_rate + 1)
+  claim task.rate_since + caught_up_after(task.rate, task.runs_at_rate + 1)
     == (window.group_deadline else (window.deadline + Int(window.overlaps_next)))
   claim window.overlaps_next
-    == (task.joined_at + caught_up_after(task.rate, task.runs + 1) > window.deadline)
+    == (task.rate_since + caught_up_after(task.rate, task.runs_at_rate + 1) > window.deadline)
 }
 
 // How one piece's deadline and catch-up time bound the next one's.

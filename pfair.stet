@@ -22,6 +22,7 @@ import ./window { lag }
 
 pub type NoRoom = shares.NoRoom
 pub type Rate = rate.Rate
+pub type RateChange = task.RateChange
 pub type RateError = rate.RateError
 pub type Task = task.Task
 pub type TaskId = task.TaskId

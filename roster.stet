@@ -4,11 +4,11 @@ part proofs/roster
 
 import sorted { SortedMap }
 import ./rate { Rate }
-import ./task { Rank, Task, TaskId, are_distinct, out_of_numbers, stays_even }
+import ./task { Rank, RateChange, Task, TaskId, are_distinct, out_of_numbers, stays_even }
 import ./ticks { ticks }
 import ./window { max_count }
 
-// Each task is in one of the two queues, so a slot never has to look at all the tasks.
+// Each task is either waiting or ready, so a slot never has to look at all the tasks.
 pub type Roster {
   pub readonly now: Size = 0,
   pub readonly tasks: Map<TaskId, Task> = Map(),
@@ -19,8 +19,11 @@ pub type Roster {
 
   // The tasks whose next piece has been released.
   ready: SortedMap<Rank, ()> = SortedMap.new(),
+
+  // The tasks that have a change of rate waiting, by its slot.
+  changing: SortedMap<(Int, TaskId), ()> = SortedMap.new(),
 }
-  claim @waiting.is_valid() and @ready.is_valid()
+  claim @waiting.is_valid() and @ready.is_valid() and @changing.is_valid()
   claim every id, _ in @tasks { id < @next_id }
   claim every id, task in @tasks {
     @waiting.has((task.window.release, id)) != @ready.has(Rank.of(id, task.window))
@@ -32,6 +35,14 @@ pub type Roster {
     @tasks.get(entry.key.id) is some(task)
       and entry.key == Rank.of(entry.key.id, task.window)
       and task.window.release <= @now
+  }
+  claim every id, task in @tasks {
+    if task.change is some(change) { @changing.has((change.starts_at, id)) }
+  }
+  claim every entry in @changing.entries() {
+    @tasks.get(entry.key.1) is some(task)
+      and task.change is some(change)
+      and change.starts_at == entry.key.0
   }
 
 pub spec fn Roster.is_even(self) -> Bool {
@@ -60,7 +71,7 @@ pub fn Roster.add(edit self, rate: Rate) -> TaskId {
   claim @tasks.entry_list()
     == (old @tasks).entry_list() + [MapEntry { key: result, value: @tasks[result] }]
   claim @tasks.get(result) is some(added)
-    and added.rate == rate
+    and added.begins(rate, @now)
     and added.joined_at == @now
     and added.runs == 0
   claim every other: TaskId {
@@ -86,7 +97,28 @@ pub fn Roster.remove(edit self, id: TaskId) -> Task? {
   task = try @tasks.swap_remove(id)
   _ = @waiting.remove((task.window.release, id))
   _ = @ready.remove(Rank.of(id, task.window))
+  if task.change is some(change) { _ = @changing.remove((change.starts_at, id)) }
   task
+}
+
+// Replaces a task's waiting change. That may change its next piece's window, and so its rank.
+pub fn Roster.set_change(edit self, id: TaskId, change: RateChange?) {
+  edit task = @tasks[id]
+  _ = @ready.remove(Rank.of(id, task.window))
+  if task.change is some(dropped) { _ = @changing.remove((dropped.starts_at, id)) }
+  task.wait_for(change)
+  if change is some(booked) { _ = @changing.put((booked.starts_at, id), ()) }
+  _ = @waiting.put((task.window.release, id), ())
+}
+
+// Gives their new rates to the tasks whose changes are due.
+pub fn Roster.start_due_changes(edit self) {
+  while @changing.first() is some(entry) and entry.key.0 <= @now {
+    decreases @changing.size
+
+    due = @changing.pop_first() else never
+    @tasks[due.key.1].start_change()
+  }
 }
 
 // Picks the tasks for the current slot, most urgent first, and moves on to the next slot.

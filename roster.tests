@@ -49,3 +49,36 @@ test "the last slots are like any others, and the one after them is refused" {
     last.run_slot(1)
   }) fails _
 }
+
+test "a task runs at its old rate until its change is due, and then as if it had just joined" {
+  var roster = Roster(), slots = List<Int>()
+  id = roster.add(Rate(1, 3))
+  roster.set_change(id, RateChange { rate: Rate(2, 3), starts_at: 6 })
+  for slot in 0..12 {
+    expect roster.tasks[id].rate == if slot < 6 { Rate(1, 3) } else { Rate(2, 3) }
+    if roster.run_slot(1) == [id] { slots.push(slot) }
+    roster.start_due_changes()
+  }
+
+  expect slots == [0, 3, 6, 7, 9, 10]
+  expect roster.tasks[id].runs == 6 and roster.tasks[id].joined_at == 0
+}
+
+test "a piece that comes after a change has the new rate's window, until the change is dropped" {
+  var roster = Roster()
+  id = roster.add(Rate(1, 3))
+  _ = roster.run_slot(1)
+  before = roster.tasks[id]
+  roster.set_change(id, RateChange { rate: Rate(3, 4), starts_at: 3 })
+  expect roster.tasks[id].window == Task(Rate(3, 4), 3).window
+  roster.set_change(id, none)
+  expect roster.tasks[id] == before and roster.changing.is_empty()
+}
+
+test "a removed task's change goes with it" {
+  var roster = Roster()
+  id = roster.add(Rate(1, 3))
+  roster.set_change(id, RateChange { rate: Rate(1, 2), starts_at: 3 })
+  _ = roster.remove(id)
+  expect roster.changing.is_empty()
+}

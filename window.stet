@@ -5,6 +5,10 @@ import ./rate { Rate, max_period }
 // Slots and ids are counted up to this.
 pub const max_count = 1 << 56
 
+// The latest slot that a rate can be booked to start at. A cut waits for the end of a period, and a
+// raise may wait a period longer for its room.
+pub const max_start = max_count + 2 * max_period
+
 // A piece has to run in one of the slots `release..deadline`.
 pub data Window {
   release: Int,
@@ -59,22 +63,29 @@ pub fn could_have_run(rate: Rate, runs: Size) -> Bool {
   i128(runs - 1) * rate.period < i128(max_count) * rate.slots
 }
 
+// Whether it's the window of the next piece of a task that joined at slot `start`, and has run
+// `runs` times. Running in it, and only there, keeps the task within a slot of its share.
+pub spec fn Window.is_after(self, rate: Rate, start: Int, runs: Int) -> Bool {
+  require runs >= 0
+
+  @release < @deadline
+    // The release is the first slot in which a run wouldn't put the task a whole slot ahead.
+    and lag(rate, @release + 1 - start, runs + 1) > -rate.period
+    and lag(rate, @release - start, runs + 1) <= -rate.period
+    // The deadline is the first time at which, without a run, it would be a whole slot behind.
+    and lag(rate, @deadline - start, runs) >= rate.period
+    and lag(rate, @deadline - 1 - start, runs) < rate.period
+    and @overlaps_next == (lag(rate, @deadline - start, runs + 2) > -rate.period)
+    and (@group_deadline is none) == (2 * rate.slots < rate.period)
+    and if @group_deadline is some(time) { time == start + caught_up_after(rate, runs + 1) }
+}
+
 // Returns the window of the next piece of a task that joined at slot `start`, and has run `runs`
 // times.
-internal fn Window.after(rate: Rate, start: Size, runs: Size) -> Window {
-  require could_have_run(rate, runs)
+internal fn Window.after(rate: Rate, start: Int, runs: Size) -> Window {
+  require 0 <= start <= max_start, could_have_run(rate, runs)
 
-  // The release is the first slot in which a run wouldn't put the task a whole slot ahead.
-  claim lag(rate, result.release + 1 - start, runs + 1) > -rate.period
-  claim lag(rate, result.release - start, runs + 1) <= -rate.period
-
-  // The deadline is the first time at which, without a run, it would be a whole slot behind.
-  claim lag(rate, result.deadline - start, runs) >= rate.period
-  claim lag(rate, result.deadline - 1 - start, runs) < rate.period
-
-  claim result.overlaps_next == (lag(rate, result.deadline - start, runs + 2) > -rate.period)
-  claim (result.group_deadline is none) == (2 * rate.slots < rate.period)
-  claim if result.group_deadline is some(time) { time == start + caught_up_after(rate, runs + 1) }
+  claim result.is_after(rate, start, runs)
 
   release = Int(i128(runs) * rate.period / rate.slots)
   end = i128(runs + 1) * rate.period
