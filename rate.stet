@@ -38,3 +38,7 @@ pub fn Rate.new(slots: Int, period: Int) -> Rate fails RateError {
   common = slots.gcd(period)
   Rate { slots: slots / common, period: period / common }
 }
+
+internal fn Rate.is_below(self, other: Rate) -> Bool {
+  i128(@slots) * other.period < i128(other.slots) * @period
+}

@@ -83,7 +83,9 @@ pub fn Shares.reserve(edit self, rate: Rate) fails NoRoom {
 
   claim if fails NoRoom { fits_at } { @is_first_with_room(fits_at, rate) }
 
-  @spare = @spare.minus(rate) else fail NoRoom { fits_at: @first_slot_with_room(rate) }
+  left = @spare.minus(rate)
+  if left.is_negative() { fail NoRoom { fits_at: @first_slot_with_room(rate) } }
+  @spare = left
 }
 
 fn Shares.first_slot_with_room(self, wanted: Rate) -> Int? {
@@ -92,16 +94,17 @@ fn Shares.first_slot_with_room(self, wanted: Rate) -> Int? {
 
   spec held = @held_back.entries()
   spec var freed = 0
-  var spare = copy @spare
+  var spare = @spare.minus(wanted)
   for entry in @held_back.iter() {
     invariant 0 <= freed <= held.size and _rest.entries() == held[freed..]
 
     // `spare` is what will be spare once the shares so far are freed, and that isn't enough yet.
-    invariant spare.ticks() == @spare_after(freed) and not @has_room_after(freed, wanted)
+    invariant spare.ticks() == @spare_after(freed) - ticks(wanted)
+      and not @has_room_after(freed, wanted)
 
     spare = spare.plus(entry.value)
     prove entry == held[freed]
-    if spare.covers(wanted) {
+    if not spare.is_negative() {
       proof room_begins(self, freed, wanted)
       return entry.key.0
     }

@@ -10,7 +10,8 @@ import ./ticks { tick_size, ticks, ticks_per_slot }
 
 spec data Ticks { count: Int }
 
-// A number of workers. It's kept in lowest terms, so tasks that have left don't make it longer.
+// A number of workers, which is negative if a rate that's being tried doesn't fit. It's kept in
+// lowest terms, so tasks that have left don't make it longer.
 pub type Spare { numerator: Integer, denominator: Integer, amount: ProofOnly<Ticks> }
   claim @denominator.value() > 0
   claim @numerator.value() * ticks_per_slot() == @amount.count * @denominator.value()
@@ -28,47 +29,57 @@ pub fn Spare.new(workers: Size) -> Spare {
   }
 }
 
-pub fn Spare.covers(self, rate: Rate) -> Bool {
-  claim result == (@ticks() >= ticks(rate))
+pub fn Spare.is_negative(self) -> Bool {
+  claim result == (@ticks() < 0)
+
+  @numerator.negative
+}
+
+pub fn Spare.is_at_least(self, other: Spare) -> Bool {
+  claim result == (@ticks() >= other.ticks())
 
   proof compares_in_ticks(
     @numerator.value(),
     @denominator.value(),
     @ticks(),
-    rate.slots,
-    rate.period,
-    ticks(rate),
+    other.numerator.value(),
+    other.denominator.value(),
+    other.ticks(),
     ticks_per_slot(),
   )
-  @numerator.mul_int(rate.period).compare(@denominator.mul_int(rate.slots)) >= 0
+  @numerator.mul(other.denominator).compare(other.numerator.mul(@denominator)) >= 0
 }
 
-// Returns what's left once `rate` is taken, or none if there isn't that much.
-pub fn Spare.minus(self, rate: Rate) -> Spare? {
-  claim (result is not none) == (@ticks() >= ticks(rate))
-  claim if result is some(left) { left.ticks() == @ticks() - ticks(rate) }
+pub fn Spare.minus(self, rate: Rate) -> Spare {
+  claim result.ticks() == @ticks() - ticks(rate)
 
-  if @covers(rate) { @add(-rate.slots, rate) } else { none }
+  @add(Integer.from_int(-rate.slots), rate)
 }
 
 pub fn Spare.plus(self, rate: Rate) -> Spare {
   claim result.ticks() == @ticks() + ticks(rate)
 
-  @add(rate.slots, rate)
+  @add(Integer.from_int(rate.slots), rate)
+}
+
+pub fn Spare.plus_times(self, rate: Rate, times: Integer) -> Spare {
+  claim result.ticks() == @ticks() + times.value() * ticks(rate)
+
+  @add(times.mul_int(rate.slots), rate)
 }
 
 // Adds so many slots in each of the rate's periods. Only a factor that the two denominators share
 // can cancel (Knuth, TAOCP 4.5.1), so this takes time in proportion to the fraction's length.
-fn Spare.add(self, slots: Int, rate: Rate) -> Spare {
-  claim result.ticks() == @ticks() + slots * tick_size(rate)
+fn Spare.add(self, slots: Integer, rate: Rate) -> Spare {
+  claim result.ticks() == @ticks() + slots.value() * tick_size(rate)
 
   (own_part, period_part, shared) = cancel(@denominator, rate.period)
-  total = @numerator.mul_int(period_part).add(own_part.mul_int(slots))
-  spec unreduced = @numerator.value() * rate.period + slots * @denominator.value()
+  total = @numerator.mul_int(period_part).add(own_part.mul(slots))
+  spec unreduced = @numerator.value() * rate.period + slots.value() * @denominator.value()
   prove total.value() * shared == unreduced
   (numerator, shared_part, _) = cancel(total, shared)
   denominator = own_part.mul_int(period_part * shared_part)
-  spec count = @ticks() + slots * tick_size(rate)
+  spec count = @ticks() + slots.value() * tick_size(rate)
   proof cross_multiplies(
     numerator.value(),
     denominator.value(),

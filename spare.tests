@@ -2,10 +2,12 @@ import ./rate { max_period }
 
 fn Spare.shown(self) -> Text { "{@numerator}/{@denominator}" }
 
+fn Spare.covers(self, rate: Rate) -> Bool { @is_at_least(Spare(0).plus(rate)) }
+
 fn left_of(workers: Size, rates: [Rate]) -> Spare? {
   var spare = Spare(workers)
-  for rate in rates { spare = try spare.minus(rate) }
-  spare
+  for rate in rates { spare = spare.minus(rate) }
+  if spare.is_negative() { none } else { spare }
 }
 
 test "rates can fill the workers to the brim, and no further" {
@@ -15,13 +17,19 @@ test "rates can fill the workers to the brim, and no further" {
   expect left_of(2, [Rate(3, 7), Rate(1, 2)])?.shown() == "15/14"
 }
 
+test "a shortfall is exact too" {
+  short = Spare(1).minus(Rate(3, 4)).minus(Rate(2, 3))
+  expect short.is_negative() and short.shown() == "-5/12"
+  expect short.plus_times(Rate(1, 6), Integer.from_int(4)).shown() == "1/4"
+}
+
 // Sylvester's sequence: each unit fraction leaves just 1/(the next number - 1).
 test "a gap far too small for a float is still seen" {
   rates = [2, 3, 7, 43, 1807, 3_263_443].map(period => Rate(1, period))
   spare = left_of(1, rates) else panic("they add up to less than 1")
   expect spare.covers(Rate(1, 10_650_056_950_806))
   expect not spare.covers(Rate(1, 10_650_056_950_805))
-  expect spare.minus(Rate(1, 10_650_056_950_807))?.shown() == "1/113423713055421844361000442"
+  expect spare.minus(Rate(1, 10_650_056_950_807)).shown() == "1/113423713055421844361000442"
 }
 
 type Period = Int where 1 <= it <= max_period

@@ -1,0 +1,86 @@
+// What the waiting changes of rate will do to the spare time. Equal changes that wait for the same
+// slot are kept as one, so that looking ahead is no slower for many of them.
+
+import big { Integer }
+import sorted { Entry, SortedMap }
+import ./rate { Rate }
+import ./spare { Spare }
+import ./ticks { ticks }
+
+// So many tasks go from one rate to another at this slot.
+pub data Shift { slot: Int, from: Rate, to: Rate, tasks: Integer }
+
+// The slot, and then the two rates' terms.
+pub type ShiftKey = (Int, (Int, Int), (Int, Int))
+
+pub type Booked = Entry<ShiftKey, Shift>
+
+fn key_of(slot: Int, from: Rate, to: Rate) -> ShiftKey {
+  (slot, (from.slots, from.period), (to.slots, to.period))
+}
+
+// The ticks that it adds to the spare time. That's negative for a raise.
+pub spec fn Shift.gain(self) -> Int { @tasks.value() * (ticks(@from) - ticks(@to)) }
+
+pub fn Shift.applied_to(self, spare: Spare) -> Spare {
+  claim result.ticks() == spare.ticks() + @gain()
+
+  spare.plus_times(@from, @tasks).plus_times(@to, @tasks.neg())
+}
+
+pub type Shifts {
+  pub readonly by_slot: SortedMap<ShiftKey, Shift>,
+
+  // What all the raises will take. The spare time can't fall by more than this.
+  pub readonly raises: Spare,
+}
+  claim @by_slot.is_valid()
+  claim every entry in @by_slot.entries() {
+    entry.key == key_of(entry.value.slot, entry.value.from, entry.value.to)
+      and entry.value.tasks.value() > 0
+  }
+  claim @raises.ticks() == @by_slot.entries().sum(entry => max(0, -entry.value.gain()))
+
+// The ticks that the shifts will have added to the spare time by this slot.
+pub spec fn gain_by(shifts: [Booked], slot: Int) -> Int {
+  shifts.sum(entry => if entry.key.0 <= slot { entry.value.gain() } else { 0 })
+}
+
+pub spec fn Shifts.gain_by(self, slot: Int) -> Int { gain_by(@by_slot.entries(), slot) }
+
+pub fn Shifts.new() -> Shifts { Shifts { by_slot: SortedMap.new(), raises: Spare(0) } }
+
+// Books one task's change. To take that back, book the opposite one.
+pub fn Shifts.book(edit self, slot: Int, from: Rate, to: Rate) {
+  if @by_slot.has(key_of(slot, to, from)) {
+    @add(Shift { slot, from: to, to: from, tasks: Integer.from_int(-1) })
+  } else {
+    @add(Shift { slot, from, to, tasks: Integer.from_int(1) })
+  }
+}
+
+fn Shifts.add(edit self, shift: Shift) {
+  key = key_of(shift.slot, shift.from, shift.to)
+  var total = copy shift
+  if @by_slot.remove(key) is some(earlier) { total.tasks = total.tasks.add(earlier.tasks) }
+  if not total.tasks.is_zero() { _ = @by_slot.put(key, total) }
+  @raises = shift.tallied(@raises, shift.tasks)
+}
+
+// Takes out one of the shifts that are due by `now`, if there are any.
+pub fn Shifts.pop_due(edit self, now: Int) -> Shift? {
+  if (try @by_slot.first()).key.0 > now { return none }
+
+  due = (@by_slot.pop_first() else never).value
+  @raises = due.tallied(@raises, due.tasks.neg())
+  due
+}
+
+// If it's a raise, adds what so many tasks take by it.
+fn Shift.tallied(self, raises: Spare, tasks: Integer) -> Spare {
+  if @from.is_below(@to) {
+    raises.plus_times(@to, tasks).plus_times(@from, tasks.neg())
+  } else {
+    raises
+  }
+}
