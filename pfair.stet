@@ -10,12 +10,12 @@ import ./optimality {
   Books, departure_stays_on_track, few_are_due, join_stays_on_track, slot_stays_on_track,
 }
 import ./rate
-import ./roster { Roster, load, runs_keep_load }
+import ./roster { Roster, load_at, runs_keep_load }
 import ./seating {
   Seat, Seating, are_apart, fills_vacancies_first, has_nobody_twice, is_only_moved_for_cause,
   seats_are_counted, tasks_stay_apart,
 }
-import ./shares { Shares, total_at, total_at_bounds }
+import ./shares { Shares, end_of_time, total_at, total_at_bounds }
 import ./task { goes_first, out_of_numbers }
 import ./ticks { ticks, ticks_per_slot }
 import ./window { lag }
@@ -34,7 +34,9 @@ pub type Scheduler { roster: Roster, shares: Shares, seating: Seating }
   claim @roster.is_even()
   claim every id, seat in @seating.seats { @roster.tasks.has(id) and seat.slot < @roster.now }
   // The spare time is the workers', less the tasks' rates and the shares that are held back.
-  claim @shares.unused() == @seating.workers * ticks_per_slot() - load(@roster.tasks)
+  claim every slot in @roster.now..end_of_time {
+    @shares.unused_at(slot) == @capacity() - load_at(@roster.tasks, slot)
+  }
   // A share is only held back for a task that has left, and until a later slot.
   claim every entry in @shares.held_back.entries() {
     entry.key.0 > @roster.now
@@ -49,11 +51,17 @@ pub type Scheduler { roster: Roster, shares: Shares, seating: Seating }
     @roster.next_id >= old @roster.next_id and @seating.workers == old @seating.workers
   }
 
-// Whether the tasks' rates, the shares that are still held back at this slot and one more rate add
-// up to no more than the workers.
-spec fn Scheduler.has_room_at(self, slot: Int, rate: Rate) -> Bool {
-  taken = load(@roster.tasks) + total_at(@shares.held_back.entries(), slot)
-  taken + ticks(rate) <= @seating.workers * ticks_per_slot()
+// A slot's booked load, in ticks. It's the rates that the tasks will have then, given the changes
+// that are waiting, and the shares that will still be held back.
+spec fn Scheduler.booked_at(self, slot: Int) -> Int {
+  load_at(@roster.tasks, slot) + total_at(@shares.held_back.entries(), slot)
+}
+
+spec fn Scheduler.capacity(self) -> Int { @seating.workers * ticks_per_slot() }
+
+// Whether one more task, from this slot on, would overbook no slot.
+spec fn Scheduler.has_room_from(self, start: Int, rate: Rate) -> Bool {
+  every slot in start..end_of_time { @booked_at(slot) + ticks(rate) <= @capacity() }
 }
 
 pub fn Scheduler.new(workers: Size) -> Scheduler {
@@ -92,18 +100,19 @@ pub fn Scheduler.add(edit self, rate: Rate) -> TaskId fails NoRoom {
   // No id is given out twice.
   claim if succeeds { old @roster.next_id <= result and result < @roster.next_id }
 
-  // A task is accepted exactly when its rate fits, and a refusal says from which slot it would.
-  claim succeeds == (old self).has_room_at(old @roster.now, rate)
+  // A task is accepted exactly when it overbooks no slot, and a refusal says from which slot it
+  // wouldn't.
+  claim succeeds == (old self).has_room_from(old @roster.now, rate)
   claim if fails NoRoom { fits_at } {
-    every slot: Int {
-      @has_room_at(slot, rate) == (fits_at is some(first) and slot >= first)
+    every slot in @now()..end_of_time {
+      @has_room_from(slot, rate) == (fits_at is some(first) and slot >= first)
     }
   }
 
   proof total_at_bounds(@shares.held_back.entries(), @roster.now)
   spec before = @books()
   proof books_are_sound(self)
-  @shares.reserve(rate)
+  @shares.reserve(rate, @roster.now)
   id = @roster.add(rate)
   proof join_stays_on_track(@books(), before, id, @roster.tasks[id])
   id
@@ -155,7 +164,7 @@ pub fn Scheduler.remove(edit self, id: TaskId) -> Int? {
   free_at = max(@roster.now, departing.share_needed_until())
   @shares.hold_back(id, departing.rate, until: free_at)
   spec held = @shares.held_back.entries()
-  @shares.free_due(@roster.now)
+  @shares.settle_due(@roster.now)
   proof departure_stays_on_track(@books(), before, held, Entry {
     key: (free_at, id),
     value: departing.rate,
@@ -240,7 +249,7 @@ pub fn Scheduler.step(edit self) -> List<TaskId?> {
   slot = @now()
   picks = @roster.run_slot(@workers())
   proof runs_keep_load(@roster.tasks, old @roster.tasks, picks)
-  @shares.free_due(@roster.now)
+  @shares.settle_due(@roster.now)
   proof slot_stays_on_track(@books(), before, picks)
   prove every id, _ in @seating.seats { @roster.tasks.has(id) }
   placed = @seating.place(picks, slot)

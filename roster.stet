@@ -54,6 +54,11 @@ pub spec fn load(tasks: Map<TaskId, Task>) -> Int {
   tasks.entry_list().sum(entry => ticks(entry.value.rate))
 }
 
+// The same in a later slot, given the changes that are waiting.
+pub spec fn load_at(tasks: Map<TaskId, Task>, slot: Int) -> Int {
+  tasks.entry_list().sum(entry => ticks(entry.value.rate_at(slot)))
+}
+
 // How many of the tasks have to run in this slot.
 pub spec fn due_count(tasks: Map<TaskId, Task>, slot: Int) -> Int {
   tasks.entry_list().count(entry => entry.value.window.deadline <= slot + 1)

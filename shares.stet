@@ -1,15 +1,17 @@
-// Decides whether a rate fits the workers, counting the shares that departed tasks still hold.
+// Decides when a rate fits the workers, counting the changes of rate that are waiting, and the
+// shares that departed tasks still hold.
 
 part proofs/shares
 
 import sorted { Entry, SortedMap }
 import ./rate { Rate }
+import ./shifts { Shifts }
 import ./spare { Spare }
 import ./task { TaskId }
 import ./ticks { ticks, ticks_per_slot }
 
 // `fits_at` is the first slot at which the rate would fit if no other task came or went. It's none
-// if the shares that are being held back won't be enough.
+// if there won't be room even once every share is freed and every waiting change is made.
 pub data NoRoom { fits_at: Int? }
 
 pub NoRoom is Shown {
@@ -23,16 +25,28 @@ pub NoRoom is Shown {
 
 pub type Held = Entry<(Int, TaskId), Rate>
 
+// Later than anything that can be booked.
+pub const end_of_time = Int.max_value()
+
 pub type Shares {
+  // What's spare in the current slot.
   spare: Spare,
+  shifts: Shifts,
 
   // By the slot from which each may be reused.
   pub readonly held_back: SortedMap<(Int, TaskId), Rate>,
 }
-  claim @held_back.is_valid() and @spare.ticks() >= 0
+  claim @held_back.is_valid()
+  claim every slot: Int { @spare_at(slot) >= 0 }
 
-// The ticks in each slot that belong to no running task, and so are either spare or held back.
-pub spec fn Shares.unused(self) -> Int { @spare.ticks() + total(@held_back.entries()) }
+// The ticks of a slot that will belong to no running task, and so be either spare or held back.
+pub spec fn Shares.unused_at(self, slot: Int) -> Int {
+  @spare.ticks() + total(@held_back.entries()) + @shifts.gain_by(slot)
+}
+
+pub spec fn Shares.spare_at(self, slot: Int) -> Int {
+  @unused_at(slot) - total_at(@held_back.entries(), slot)
+}
 
 pub spec fn total(held: [Held]) -> Int { held.sum(entry => ticks(entry.value)) }
 
@@ -41,78 +55,61 @@ pub spec fn total_at(held: [Held], slot: Int) -> Int {
   held.sum(entry => if entry.key.0 > slot { ticks(entry.value) } else { 0 })
 }
 
-// The ticks that will be spare once the first few of the shares that are held back are freed.
-pub spec fn Shares.spare_after(self, freed: Int) -> Int {
-  require 0 <= freed <= @held_back.entries().size
-
-  @unused() - total(@held_back.entries()[freed..])
-}
-
-pub spec fn Shares.has_room_after(self, freed: Int, rate: Rate) -> Bool {
-  require 0 <= freed <= @held_back.entries().size
-
-  @spare_after(freed) >= ticks(rate)
-}
-
-// Whether the rate would fit at this slot, if no task came or went before it.
-pub spec fn Shares.has_room_at(self, slot: Int, rate: Rate) -> Bool {
-  @unused() - total_at(@held_back.entries(), slot) >= ticks(rate)
-}
-
-// Whether there's room for the rate from this slot on, and no sooner, or for none, at no slot.
-pub spec fn Shares.is_first_with_room(self, first: Int?, rate: Rate) -> Bool {
-  every slot: Int {
-    @has_room_at(slot, rate) == (first is some(from) and slot >= from)
-  }
+// Whether `first` is the earliest slot in `start..=end` from which so many ticks stay spare until
+// `end`.
+pub spec fn Shares.is_first_with_room(self, first: Int, wanted: Int, start: Int, end: Int) -> Bool {
+  start <= first <= end
+    and (first == start or @spare_at(first - 1) < wanted)
+    and every slot in first..end { @spare_at(slot) >= wanted }
 }
 
 pub fn Shares.new(workers: Size) -> Shares {
-  claim result.unused() == workers * ticks_per_slot()
+  claim every slot: Int { result.unused_at(slot) == workers * ticks_per_slot() }
   claim result.held_back.entries().size == 0
 
-  Shares { spare: Spare(workers), held_back: SortedMap.new() }
+  Shares { spare: Spare(workers), shifts: Shifts(), held_back: SortedMap.new() }
 }
 
-pub fn Shares.reserve(edit self, rate: Rate) fails NoRoom {
-  claim succeeds == (old self).has_room_after(0, rate)
-  claim if succeeds {
-    @unused() == (old self).unused() - ticks(rate) and identical(@held_back, old @held_back)
-  } else {
-    identical(self, old self)
+// Takes a rate out of every slot from now on.
+pub fn Shares.reserve(edit self, rate: Rate, now: Size) fails NoRoom {
+  left = @spare.minus(rate)
+  first = @first_slot_with_room(left, now, end_of_time)
+  if first > now {
+    fail NoRoom { fits_at: if first < end_of_time { first } else { none } }
   }
 
-  claim if fails NoRoom { fits_at } { @is_first_with_room(fits_at, rate) }
-
-  left = @spare.minus(rate)
-  if left.is_negative() { fail NoRoom { fits_at: @first_slot_with_room(rate) } }
   @spare = left
 }
 
-fn Shares.first_slot_with_room(self, wanted: Rate) -> Int? {
-  proved require not @has_room_after(0, wanted)
-  claim @is_first_with_room(result, wanted)
+// `left` is what would be spare now if some more were taken. Returns the first slot in
+// `start..=end` from which that would overbook no slot before `end`.
+fn Shares.first_slot_with_room(self, left: Spare, start: Int, end: Int) -> Int {
+  proved require start <= end
+  claim @is_first_with_room(result, @spare.ticks() - left.ticks(), start, end)
 
-  spec held = @held_back.entries()
-  spec var freed = 0
-  var spare = @spare.minus(wanted)
-  for entry in @held_back.iter() {
-    invariant 0 <= freed <= held.size and _rest.entries() == held[freed..]
+  if left.is_at_least(@shifts.raises) { return start }
 
-    // `spare` is what will be spare once the shares so far are freed, and that isn't enough yet.
-    invariant spare.ticks() == @spare_after(freed) - ticks(wanted)
-      and not @has_room_after(freed, wanted)
-
-    spare = spare.plus(entry.value)
-    prove entry == held[freed]
-    if not spare.is_negative() {
-      proof room_begins(self, freed, wanted)
-      return entry.key.0
+  var shifts = @shifts.by_slot.iter(), held = @held_back.iter()
+  var next_shift = shifts.next(), next_share = held.next()
+  var spare = copy left, slot = start, first = start
+  while slot < end {
+    shift_at = min(end, next_shift?.key.0 else end)
+    if next_shift is some(shift) and shift.key.0 <= slot {
+      spare = shift.value.applied_to(spare)
+      next_shift = shifts.next()
+    } else if not spare.is_negative() {
+      // Only a shift can take room away, so no more shares need adding up before the next one.
+      slot = shift_at
+    } else if next_share is some(share) and share.key.0 <= slot {
+      spare = spare.plus(share.value)
+      next_share = held.next()
+    } else {
+      slot = min(shift_at, next_share?.key.0 else end)
+      first = slot
     }
-
-    spec freed += 1
   }
 
-  none
+  first
 }
 
 pub fn Shares.hold_back(edit self, id: TaskId, rate: Rate, until: Int) {
@@ -126,14 +123,14 @@ pub fn Shares.hold_back(edit self, id: TaskId, rate: Rate, until: Int) {
     @held_back.entries(),
     (old @held_back).entries() + [Entry { key: (until, id), value: rate }],
   )
-  claim @unused() == (old self).unused() + ticks(rate)
+  claim every slot: Int { @unused_at(slot) == (old self).unused_at(slot) + ticks(rate) }
 
   _ = @held_back.put((until, id), rate)
 }
 
-// Frees the shares that were held back until `now` or earlier.
-pub fn Shares.free_due(edit self, now: Size) {
-  claim @unused() == (old self).unused()
+// Frees the shares that were held back until `now` or earlier, and makes the shifts that are due.
+pub fn Shares.settle_due(edit self, now: Size) {
+  claim every slot in now..end_of_time { @unused_at(slot) == (old self).unused_at(slot) }
   claim @held_back.entries() == (old @held_back).entries().filter(entry => entry.key.0 > now)
   claim every key: (Int, TaskId) {
     @held_back.get(key) == if key.0 > now { (old @held_back).get(key) } else { none }
@@ -144,7 +141,7 @@ pub fn Shares.free_due(edit self, now: Size) {
       key.0 <= now or @held_back.get(key) == (old @held_back).get(key)
     }
 
-    invariant @unused() == (old self).unused()
+    invariant every slot in now..end_of_time { @unused_at(slot) == (old self).unused_at(slot) }
     invariant @held_back.entries().filter(held => held.key.0 > now)
       == (old @held_back).entries().filter(held => held.key.0 > now)
     decreases @held_back.size
@@ -152,4 +149,6 @@ pub fn Shares.free_due(edit self, now: Size) {
     freed = @held_back.pop_first() else never
     @spare = @spare.plus(freed.value)
   }
+
+  while @shifts.pop_due(now) is some(shift) { @spare = shift.applied_to(@spare) }
 }
