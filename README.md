@@ -31,6 +31,7 @@ fn main() {
 | `Scheduler(workers)` | Makes a scheduler with no tasks, at slot 0. |
 | `add(rate)` | Starts a task now, and returns its `TaskId`. If the rate doesn't fit, it fails with `NoRoom`, whose `fits_at` is the slot from which it would, or none if a task has to be removed first. That room isn't reserved for it. |
 | `step()` | Fills one slot. It returns each worker's task, or none for a worker that's idle. |
+| `change_rate(id, rate)` | Gives a task a new rate, and returns the slot from which that applies. It fails with a `ChangeError`, which is `:no_room` or `:task_gone`, and then changes nothing. |
 | `remove(id)` | Stops a task at once, and returns the slot from which its share can be reused. It returns none if the task is already gone. |
 | `task(id)` | Returns a task's `rate`, `joined_at` and `runs`, and the `window` of its next piece. |
 | `now()`, `workers()` | Return the slot that the next `step` fills, and the number of workers. |

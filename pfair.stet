@@ -28,6 +28,18 @@ pub type Task = task.Task
 pub type TaskId = task.TaskId
 pub type Window = window.Window
 
+// Why a change of rate was refused.
+pub type ChangeError = no_room | task_gone
+
+pub ChangeError is Shown {
+  fn text(self) -> Text {
+    match self {
+      :no_room => "the workers have no room for that change of rate"
+      :task_gone => "that task has been removed"
+    }
+  }
+}
+
 // It never reads a clock. A slot is as long as its caller likes, and passes when `step` is called.
 pub type Scheduler { roster: Roster, shares: Shares, seating: Seating }
   // No task is ever a whole slot from its exact share.
@@ -76,7 +88,8 @@ pub fn Scheduler.workers(self) -> Size { @seating.workers }
 // Returns the number of the slot that the next `step` fills. The first is 0.
 pub fn Scheduler.now(self) -> Size { @roster.now }
 
-// Returns how far a task has got, and when its next piece is due, or none if it's been removed.
+// Returns how far a task has got, when its next piece is due and any change that's waiting, or none
+// if it's been removed.
 pub fn Scheduler.task(self, id: TaskId) -> Task? { @roster.tasks.get(id) }
 
 // Adds a task, whose share is counted from now. If it doesn't fit, nothing changes.
@@ -118,9 +131,26 @@ pub fn Scheduler.add(edit self, rate: Rate) -> TaskId fails NoRoom {
   id
 }
 
+// Gives a task a new rate, and returns the slot from which that applies. It's the task's first
+// period end, now or later, that overbooks no slot. This replaces any change that the task has
+// waiting, and asking for its present rate just cancels that one. If it's refused, nothing changes.
+pub fn Scheduler.change_rate(edit self, id: TaskId, rate: Rate) -> Int fails ChangeError {
+  claim terminates
+  claim out_of_numbers never called
+
+  task = @task(id) else fail :task_gone
+  starts_at = @shares.slot_for_change(task, rate, @roster.now) else fail :no_room
+  change: RateChange? = if rate == task.rate { none } else { RateChange { rate, starts_at } }
+  @shares.replace_change(task, change)
+  @roster.set_change(id, change)
+  @shares.settle_due(@roster.now)
+  @roster.start_due_changes()
+  starts_at
+}
+
 // Stops a task at once, and returns the slot from which its share can be reused, which may be now.
 // Removing the last task frees every share at once, even those that were given a later slot.
-// Returns none if the task has already been removed.
+// Any change that it has waiting is dropped. Returns none if the task has already been removed.
 pub fn Scheduler.remove(edit self, id: TaskId) -> Int? {
   claim terminates
   claim out_of_numbers never called
@@ -162,7 +192,7 @@ pub fn Scheduler.remove(edit self, id: TaskId) -> Int? {
   }
 
   free_at = max(@roster.now, departing.share_needed_until())
-  @shares.hold_back(id, departing.rate, until: free_at)
+  @shares.hold_back(id, departing, until: free_at)
   spec held = @shares.held_back.entries()
   @shares.settle_due(@roster.now)
   proof departure_stays_on_track(@books(), before, held, Entry {
@@ -251,6 +281,7 @@ pub fn Scheduler.step(edit self) -> List<TaskId?> {
   proof runs_keep_load(@roster.tasks, old @roster.tasks, picks)
   @shares.settle_due(@roster.now)
   proof slot_stays_on_track(@books(), before, picks)
+  @roster.start_due_changes()
   prove every id, _ in @seating.seats { @roster.tasks.has(id) }
   placed = @seating.place(picks, slot)
   proof if @roster.tasks.size <= @seating.workers and are_apart(old @seating.seats) {

@@ -7,7 +7,7 @@ import sorted { Entry, SortedMap }
 import ./rate { Rate }
 import ./shifts { Shifts }
 import ./spare { Spare }
-import ./task { TaskId }
+import ./task { RateChange, Task, TaskId }
 import ./ticks { ticks, ticks_per_slot }
 
 // `fits_at` is the first slot at which the rate would fit if no other task came or went. It's none
@@ -81,6 +81,34 @@ pub fn Shares.reserve(edit self, rate: Rate, now: Size) fails NoRoom {
   @spare = left
 }
 
+// Returns the slot from which a task could have this rate, or none if there isn't one. The change
+// that it already has waiting is left out of account.
+pub fn Shares.slot_for_change(self, task: Task, rate: Rate, now: Size) -> Int? {
+  // The task is booked at its present rate until `turn`, and at `later` from then on.
+  turn = task.change?.starts_at else now
+  later = task.change?.rate else task.rate
+  var fits_at = @first_slot_for_swap(later, rate, turn, end_of_time)
+  if fits_at == end_of_time { return none }
+  if fits_at == turn { fits_at = @first_slot_for_swap(task.rate, rate, now, turn) }
+  if rate == task.rate {
+    return if fits_at == now { now } else { none }
+  }
+
+  // It keeps its present rate until then, and may have promised that room to another task.
+  slot = task.period_end_from(fits_at)
+  if slot > turn and @first_slot_for_swap(later, task.rate, turn, slot) > turn { return none }
+  slot
+}
+
+// Like `first_slot_with_room`, for one rate in place of another.
+fn Shares.first_slot_for_swap(self, booked: Rate, wanted: Rate, start: Int, end: Int) -> Int {
+  proved require start <= end
+  claim @is_first_with_room(result, ticks(wanted) - ticks(booked), start, end)
+
+  if not booked.is_below(wanted) { return start }
+  @first_slot_with_room(@spare.plus(booked).minus(wanted), start, end)
+}
+
 // `left` is what would be spare now if some more were taken. Returns the first slot in
 // `start..=end` from which that would overbook no slot before `end`.
 fn Shares.first_slot_with_room(self, left: Spare, start: Int, end: Int) -> Int {
@@ -112,7 +140,14 @@ fn Shares.first_slot_with_room(self, left: Spare, start: Int, end: Int) -> Int {
   first
 }
 
-pub fn Shares.hold_back(edit self, id: TaskId, rate: Rate, until: Int) {
+// Books a change in place of the one that the task has waiting. Either may be none.
+pub fn Shares.replace_change(edit self, task: Task, change: RateChange?) {
+  @shifts.replace(task, change)
+}
+
+// Drops a departing task's waiting change, and holds back its present rate.
+pub fn Shares.hold_back(edit self, id: TaskId, task: Task, until: Int) {
+  spec rate = task.rate
   proved require not @held_back.has((until, id))
   claim @held_back.get((until, id)) == rate
   claim every key: (Int, TaskId) {
@@ -125,7 +160,8 @@ pub fn Shares.hold_back(edit self, id: TaskId, rate: Rate, until: Int) {
   )
   claim every slot: Int { @unused_at(slot) == (old self).unused_at(slot) + ticks(rate) }
 
-  _ = @held_back.put((until, id), rate)
+  @shifts.replace(task, none)
+  _ = @held_back.put((until, id), task.rate)
 }
 
 // Frees the shares that were held back until `now` or earlier, and makes the shifts that are due.

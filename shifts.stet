@@ -5,6 +5,7 @@ import big { Integer }
 import sorted { Entry, SortedMap }
 import ./rate { Rate }
 import ./spare { Spare }
+import ./task { RateChange, Task }
 import ./ticks { ticks }
 
 // So many tasks go from one rate to another at this slot.
@@ -49,6 +50,12 @@ pub spec fn gain_by(shifts: [Booked], slot: Int) -> Int {
 pub spec fn Shifts.gain_by(self, slot: Int) -> Int { gain_by(@by_slot.entries(), slot) }
 
 pub fn Shifts.new() -> Shifts { Shifts { by_slot: SortedMap.new(), raises: Spare(0) } }
+
+// Books a change in place of the one that the task has waiting. Either may be none.
+pub fn Shifts.replace(edit self, task: Task, change: RateChange?) {
+  if task.change is some(dropped) { @book(dropped.starts_at, from: dropped.rate, to: task.rate) }
+  if change is some(booked) { @book(booked.starts_at, from: task.rate, to: booked.rate) }
+}
 
 // Books one task's change. To take that back, book the opposite one.
 pub fn Shifts.book(edit self, slot: Int, from: Rate, to: Rate) {

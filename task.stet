@@ -1,6 +1,6 @@
 // A task's progress, and its place in the PD2 order.
 
-import ./rate { Rate }
+import ./rate { Rate, max_period }
 import ./window { Window, caught_up_after, could_have_run, due_after, lag, max_count, max_start }
 
 // Names a task in the scheduler that gave it out, which never gives out the same id again. A task
@@ -134,6 +134,13 @@ internal fn Task.record_run(edit self) {
   @window = next_window(@rate, @rate_since, @runs_at_rate + 1, @change)
   @runs_at_rate += 1
   @runs += 1
+}
+
+// Returns its first period end that's no earlier than this slot.
+internal fn Task.period_end_from(self, slot: Int) -> Int {
+  require @rate_since <= slot <= max_count + max_period
+
+  slot + (@rate_since - slot).floor_mod(@rate.period)
 }
 
 // Replaces its waiting change. The release of its next piece stays as it is.
