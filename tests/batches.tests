@@ -25,6 +25,15 @@ fn Twins.fill_with(edit self, rate: Rate) {
   }
 }
 
+fn Twins.change_rate(edit self, id: TaskId, rate: Rate) {
+  starts_at = @fresh.change_rate(id, rate) catch :no_room {
+    expect @used.change_rate(@ids[id], rate) fails :no_room
+    return
+  }
+
+  expect @used.change_rate(@ids[id], rate) == @start + starts_at
+}
+
 fn Twins.remove(edit self, id: TaskId) {
   twin = @ids.swap_remove(id) else panic("the task was there")
   expect @used.remove(twin) == @start + @fresh.remove(id)
@@ -55,9 +64,13 @@ fn Twins.run_batch(edit self, edit rng: random.Rng) {
   for slots in [1 + rng.below(period), 1 + rng.below(period), 1] { @fill_with(Rate(slots, period)) }
   for _ in 0..rng.below(2 * period) { expect not @step().has(none) }
 
-  // The tasks leave in any order, over several slots, and a few are replaced on the way.
+  // The tasks leave in any order, over several slots, and a few are replaced or changed on the way.
   var refills = 2
   while rng.choice(@ids.keys()) is some(id) {
+    if rng.below(3) == 0 and rng.choice(@ids.keys()) is some(other) {
+      @change_rate(other, Rate(1 + rng.below(period), period))
+    }
+
     if rng.below(3) == 0 { _ = @step() }
     if refills > 0 and rng.below(3) == 0 {
       @fill_with(Rate(1 + rng.below(period), period))

@@ -1,12 +1,40 @@
 // Compares the scheduler with a slow one that finds every window by searching for it, and never
-// divides or reduces a fraction.
+// reduces a sum of fractions.
 
 import big { Integer }
-import pfair { NoRoom, Rate, TaskId }
+import pfair { NoRoom, Rate, TaskId, Window }
 import random
 import ./watch { Watch }
 
-data Job { id: TaskId, slots: Int, period: Int, start: Int, runs: Int = 0, free_at: Int? = none }
+data Change { slots: Int, period: Int, at: Int }
+
+// `start` and `runs` are those of its present rate.
+data Job {
+  id: TaskId,
+  slots: Int,
+  period: Int,
+  start: Int,
+  joined_at: Int,
+  runs: Int = 0,
+  earlier_runs: Int = 0,
+  change: Change? = none,
+  free_at: Int? = none,
+}
+
+// Returns the job as it will be at this time, if it doesn't run until then.
+fn Job.at(self, time: Int) -> Job {
+  change = @change else return self
+  if change.at > time { return self }
+
+  Job {
+    id: @id,
+    slots: change.slots,
+    period: change.period,
+    start: change.at,
+    joined_at: @joined_at,
+    earlier_runs: @earlier_runs + @runs,
+  }
+}
 
 // Returns the first time from 0 on that passes a test, which every later time has to pass too.
 fn first_time(passes: fn(Int) -> Bool) -> Int {
@@ -51,6 +79,22 @@ fn Job.priority(self) -> (Int, Int, Int) {
   (@deadline(piece), 0, -@group_deadline(piece))
 }
 
+fn Job.window(self) -> Window {
+  job = @at(@release(@runs + 1))
+  piece = job.runs + 1
+  Window {
+    release: job.release(piece),
+    deadline: job.deadline(piece),
+    overlaps_next: job.overlaps(piece),
+    group_deadline: if job.is_heavy() { job.group_deadline(piece) } else { none },
+  }
+}
+
+fn Job.period_end_from(self, time: Int) -> Int {
+  period = @period / @slots.gcd(@period)
+  @start + period * first_time(count => @start + i128(count) * period >= time)
+}
+
 fn Job.may_leave_at(self, time: Int) -> Bool {
   if @runs == 0 { return true }
   if @is_heavy() { return time >= @group_deadline(@runs) }
@@ -62,7 +106,8 @@ type Model { workers: Int, now: Int = 0, jobs: List<Job> = [] }
 
 fn Model.has_room(self, slots: Int, period: Int, time: Int) -> Bool {
   var numerator = Integer.from_int(slots), denominator = Integer.from_int(period)
-  for job in @jobs {
+  for present in @jobs {
+    job = present.at(time)
     if job.free_at is some(free) and free <= time { continue }
     numerator = numerator.mul_int(job.period).add(denominator.mul_int(job.slots))
     denominator = denominator.mul_int(job.period)
@@ -71,10 +116,35 @@ fn Model.has_room(self, slots: Int, period: Int, time: Int) -> Bool {
   numerator.compare(denominator.mul_int(@workers)) <= 0
 }
 
+// Returns now, and then each later slot whose load may differ from the one before it.
+fn Model.turns(self) -> List<Int> {
+  times = @jobs.filter_map(job => job.free_at else job.change?.at)
+  [@now] + times.filter(time => time > @now).sorted()
+}
+
 fn Model.fits_at(self, slots: Int, period: Int) -> Int? {
-  changes = @jobs.filter_map(job => job.free_at).filter(time => time > @now)
-  for time in [@now] + changes.sorted() {
-    if @has_room(slots, period, time) { return time }
+  var first: Int? = none
+  for time in reverse @turns() {
+    if not @has_room(slots, period, time) { break }
+    first = time
+  }
+
+  first
+}
+
+// Tries the first period end from each turn on. No other can be the first that fits.
+fn Model.change_rate(edit self, index: Int, slots: Int, period: Int) -> Int? {
+  job = @jobs[index]
+  is_cancel = i128(slots) * job.period == i128(job.slots) * period
+  var starts = @turns().map(time => if is_cancel { @now } else { job.period_end_from(time) })
+  starts.dedup()
+  for at in starts {
+    var trial = copy self
+    trial.jobs[index].change = if is_cancel { none } else { Change { slots, period, at } }
+    if trial.turns().all(time => trial.has_room(0, 1, time)) {
+      @jobs[index] = trial.jobs[index].at(@now)
+      return at
+    }
   }
 
   none
@@ -83,6 +153,7 @@ fn Model.fits_at(self, slots: Int, period: Int) -> Int? {
 fn Model.remove(edit self, index: Int) -> Int {
   time = @now + first_time(wait => @jobs[index].may_leave_at(@now + wait))
   @jobs[index].free_at = time
+  @jobs[index].change = none
   if @jobs.any(job => job.free_at is none) { return time }
 
   for edit job in @jobs { job.free_at = @now }
@@ -95,6 +166,7 @@ fn Model.step(edit self) -> Set<TaskId> {
   picks = Set.of(queue.first_items(@workers).map(entry => entry.1))
   for edit job in @jobs {
     if picks.has(job.id) { job.runs += 1 }
+    job = job.at(@now + 1)
   }
 
   @now += 1
@@ -109,7 +181,7 @@ fn add_to_both(edit watch: Watch, edit model: Model, slots: Int, period: Int) {
   }
 
   expect expected == model.now and model.jobs.all(job => job.id != id)
-  model.jobs.push(Job { id, slots, period, start: model.now })
+  model.jobs.push(Job { id, slots, period, start: model.now, joined_at: model.now })
 }
 
 fn remove_from_both(edit watch: Watch, edit model: Model, pick: Int) {
@@ -120,14 +192,49 @@ fn remove_from_both(edit watch: Watch, edit model: Model, pick: Int) {
   if job.free_at is none { expect watch.remove(job.id) == model.remove(index) }
 }
 
+fn change_in_both(edit watch: Watch, edit model: Model, pick: Int, slots: Int, period: Int) {
+  if model.jobs.is_empty() { return }
+
+  index = pick % model.jobs.size
+  (job, rate) = (model.jobs[index], Rate(slots, period))
+  if job.free_at is not none {
+    expect watch.change_rate(job.id, rate) fails :task_gone
+  } else if model.change_rate(index, slots, period) is some(at) {
+    expect watch.change_rate(job.id, rate) == at
+  } else {
+    expect watch.change_rate(job.id, rate) fails :no_room
+  }
+
+  compare_tasks(watch, model)
+}
+
+fn compare_tasks(watch: Watch, model: Model) {
+  for job in model.jobs {
+    if job.free_at is not none { continue }
+    task = watch.scheduler.task(job.id) else panic("the task is there")
+    expect task.joined_at == job.joined_at and task.runs == job.earlier_runs + job.runs
+    expect task.window == job.window()
+  }
+}
+
 fn run_both(edit watch: Watch, edit model: Model, slots: Int) {
   for _ in 0..slots {
     expect Set.of(watch.step().filter_map(id => id)) == model.step()
   }
+
+  compare_tasks(watch, model)
 }
 
 type Small = Int where 1 <= it <= 10
-type Action = add(Small, Small) | add_several(Small, Small) | remove(u8) | remove_all | run(Small)
+
+type Action =
+  | add(Small, Small)
+  | add_several(Small, Small)
+  | change(u8, Small, Small)
+  | remove(u8)
+  | remove_all
+  | run(Small)
+
 type Workers = Int where 1 <= it <= 4
 
 test "the scheduler agrees with a plain one" (workers: Workers, actions: List<Action>) {
@@ -138,11 +245,35 @@ test "the scheduler agrees with a plain one" (workers: Workers, actions: List<Ac
       :add_several(a, b) => for _ in 0..4 {
         add_to_both(edit watch, edit model, min(a, b), max(a, b))
       }
+      :change(pick, a, b) => change_in_both(edit watch, edit model, pick, min(a, b), max(a, b))
       :remove(pick) => remove_from_both(edit watch, edit model, pick)
       :remove_all => for pick in 0..model.jobs.size {
         remove_from_both(edit watch, edit model, pick)
       }
       :run(slots) => run_both(edit watch, edit model, slots)
+    }
+  }
+}
+
+test "and when most tasks have a change waiting, and others rely on it" (seed: u64) {
+  set_time_limit(120s)
+  var rng = random.new(seed)
+  workers = rng.between(1, 3)
+  var watch = Watch(workers), model = Model { workers }
+  for _ in 0..150 {
+    period = rng.between(1, 12)
+    slots = rng.between(1, period)
+    job = rng.choice(model.jobs.filter(other => other.free_at is none)) else {
+      add_to_both(edit watch, edit model, slots, period)
+      continue
+    }
+
+    match rng.below(16) {
+      0 => remove_from_both(edit watch, edit model, job.id.number)
+      1..=3 => add_to_both(edit watch, edit model, slots, period)
+      4..=6 => run_both(edit watch, edit model, 1)
+      7 => change_in_both(edit watch, edit model, job.id.number, job.slots, job.period)
+      else => change_in_both(edit watch, edit model, job.id.number, slots, period)
     }
   }
 }
@@ -176,6 +307,11 @@ test "and on long periods, up to 32 workers and a late start" (seed: u64) {
     }
 
     run_both(edit watch, edit model, rng.below(6))
+    for _ in 0..2 {
+      (slots, period) = random_rate(edit rng)
+      change_in_both(edit watch, edit model, rng.below(1_000), slots, period)
+    }
+
     for _ in 0..2 { remove_from_both(edit watch, edit model, rng.below(1_000)) }
   }
 }

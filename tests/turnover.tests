@@ -75,3 +75,17 @@ test "random turnover on full workers harms nobody" (seed: u64) {
     }
   }
 }
+
+test "nor does changing rates as fast as the scheduler allows" (seed: u64) {
+  set_time_limit(120s)
+  var rng = random.new(seed)
+  var watch = Watch(1 + rng.below(8))
+  period = 2 + rng.below(23)
+  for _ in 0..60 {
+    for slots in [1 + rng.below(period), 1] { _ = fill_with(edit watch, Rate(slots, period)) }
+    for id in watch.step().filter_map(id => id) {
+      _ = watch.change_rate(id, Rate(1 + rng.below(period), period)) catch :no_room {}
+      if rng.below(8) == 0 { _ = watch.remove(id) }
+    }
+  }
+}

@@ -1,10 +1,10 @@
 // Watches a scheduler from outside, and checks after each slot that no task has been harmed. It
 // knows nothing about windows or PD2.
 
-import pfair { Rate, Scheduler, TaskId }
+import pfair { Rate, RateChange, Scheduler, TaskId }
 
 // `lag` is in units of 1/period of a slot.
-data Watched { rate: Rate, lag: Int = 0, worker: Size? = none }
+data Watched { rate: Rate, lag: Int = 0, worker: Size? = none, promised: RateChange? = none }
 
 pub type Watch {
   pub readonly scheduler: Scheduler,
@@ -18,6 +18,35 @@ pub fn Watch.add(edit self, rate: Rate) -> TaskId {
   id = @scheduler.add(rate)
   @tasks[id] = Watched { rate }
   id
+}
+
+pub fn Watch.change_rate(edit self, id: TaskId, rate: Rate) -> Int {
+  starts_at = @scheduler.change_rate(id, rate)
+  if rate == @tasks[id].rate {
+    expect starts_at == @scheduler.now()
+    @tasks[id].promised = none
+  } else {
+    expect starts_at >= @scheduler.now()
+    @tasks[id].promised = RateChange { rate, starts_at }
+  }
+
+  @check_promises()
+  starts_at
+}
+
+// Each change is made at just the slot that was returned, when its task has had exactly its share.
+fn Watch.check_promises(edit self) {
+  for id, edit task in @tasks {
+    if task.promised is some(change) and change.starts_at == @scheduler.now() {
+      expect task.lag == 0
+      task.rate = change.rate
+      task.promised = none
+    }
+
+    expect @scheduler.task(id) is some(shown)
+      and shown.rate == task.rate
+      and shown.change == task.promised
+  }
 }
 
 pub fn Watch.remove(edit self, id: TaskId) -> Int {
@@ -54,6 +83,7 @@ pub fn Watch.step(edit self) -> List<TaskId?> {
     expect -task.rate.period < task.lag < task.rate.period
   }
 
+  @check_promises()
   @previous = placed
   placed
 }
