@@ -39,6 +39,51 @@ fn full_set(workers: Int, sevens: Int) -> List<Rate> {
   rates
 }
 
+// Fills the workers with pairs of tasks, and has each pair trade rates. The pairs join in `waves`
+// different slots, so their changes wait for that many different slots.
+fn trade(pairs: Int, waves: Int) {
+  Console.print("{2 * pairs} changes that wait for {waves.with_noun("slot", "slots")}")
+  (workers, period) = (2, 4 * pairs)
+  (low, high) = (Rate(1, period), Rate(7, period))
+  var scheduler = Scheduler(workers), ids = List<(TaskId, TaskId)>()
+  for _ in 0..waves {
+    for _ in 0..pairs / waves { ids.push((scheduler.add(high), scheduler.add(low))) }
+    _ = scheduler.step()
+  }
+
+  timed("cut", pairs, () => {
+    for (giver, _) in ids {
+      _ = scheduler.change_rate(giver, low) catch _ { panic("a cut fits") }
+    }
+  })
+
+  timed("raise", pairs, () => {
+    for (_, taker) in ids {
+      _ = scheduler.change_rate(taker, high) catch _ { panic("the cuts make room") }
+    }
+  })
+
+  timed("refused add", 10, () => {
+    for _ in 0..10 {
+      _ = scheduler.add(low) catch _ { continue }
+      panic("the workers are full")
+    }
+  })
+
+  timed("step", 2 * period, () => {
+    for _ in 0..2 * period { _ = scheduler.step() }
+  })
+
+  // Each task has had one period at its old rate, and the rest of its time at the new one.
+  for (giver, taker) in ids {
+    for (id, from, to) in [(giver, high, low), (taker, low, high)] {
+      task = scheduler.task(id) else panic("a task has gone")
+      share = period * from.slots + (scheduler.now() - task.joined_at - period) * to.slots
+      if (share - task.runs * period).abs() >= period { panic("{id} has drifted") }
+    }
+  }
+}
+
 fn main() {
   exercise(4, full_set(4, sevens: 3), slots: 1_000_000)
   exercise(8, full_set(8, sevens: 15_000), slots: 500_000)
@@ -50,4 +95,6 @@ fn main() {
   }
 
   exercise(9, unrelated, slots: 100_000)
+  trade(pairs: 50_000, waves: 1)
+  trade(pairs: 1_000, waves: 1_000)
 }
