@@ -3,7 +3,7 @@
 // are.
 
 import ./rate { Rate }
-import ./task { Rank, Task, TaskId }
+import ./task { Rank, Task, TaskId, period_end_settles }
 import ./window { caught_up_after, due_after, lag }
 
 // A place in the PD2 order. The pieces within it are those that are due before `deadline`, and
@@ -82,6 +82,22 @@ pub proof fn leaves_without_backlog(task: Task, now: Int, cutoff: Cutoff) {
   pieces_follow(task.rate, task.runs_at_rate)
 }
 
+// A change at a period end is like leaving with nothing held back, and joining again.
+pub proof fn changes_without_backlog(before: Task, after: Task, now: Int, cutoff: Cutoff) {
+  require before.is_even_at(now), is_same_or_restarted(before, after, now)
+  claim (after.rate == before.rate and backlog(after, now, cutoff) == backlog(before, now, cutoff))
+    or backlog(after, now, cutoff) <= 0 <= backlog(before, now, cutoff)
+
+  if not after.is_runs_past(before, 0) {
+    period_end_settles(before, now, now)
+    joins_without_backlog(after, cutoff)
+  }
+}
+
+pub spec fn is_same_or_restarted(before: Task, after: Task, now: Int) -> Bool {
+  after.is_runs_past(before, 0) or (before.is_period_end(now) and after.begins(after.rate, now))
+}
+
 // A slot adds no more than a task's rate to its backlog, and a run within the cutoff takes a whole
 // slot off.
 pub proof fn backlog_follows_runs(
@@ -119,8 +135,10 @@ pub proof fn held_backlog_moves_on(rate: Rate, until: Int, now: Int, cutoff: Cut
 // needs both of PD2's tie-breakers.
 pub proof fn cutoff_follows_ranks(a_id: TaskId, a: Task, b_id: TaskId, b: Task, cutoff: Cutoff) {
   require Rank.of(a_id, a.window) < Rank.of(b_id, b.window), cutoff.deadline <= cutoff.behind_at
+  require has_present_window(a), has_present_window(b)
   claim if cutoff.includes_next(b) { cutoff.includes_next(a) }
 
+  window_matches(a)
   window_matches(b)
 }
 
@@ -130,14 +148,25 @@ pub spec fn Cutoff.for_due(now: Int) -> Cutoff { Cutoff { deadline: now + 2, beh
 // By the end of the slot nobody is ahead with those pieces, and a task that has one is a whole slot
 // behind.
 pub proof fn due_piece_is_backlog(task: Task, now: Size) {
-  require task.is_even_at(now)
+  require task.is_even_at(now), not task.has_change_due(now)
   claim backlog(task, now, Cutoff.for_due(now)) + task.rate.slots
     >= Int(task.window.deadline <= now + 1) * task.rate.period
 
-  window_matches(task)
+  if has_present_window(task) { window_matches(task) }
+}
+
+// Whether a task's next piece is one of its present rate.
+pub spec fn has_present_window(task: Task) -> Bool {
+  task.window.is_after(task.rate, task.rate_since, task.runs_at_rate)
+}
+
+pub proof fn released_piece_is_present(task: Task, now: Int) {
+  claim if task.window.release <= now and not task.has_change_due(now) { has_present_window(task) }
 }
 
 proof fn window_matches(task: Task) {
+  require has_present_window(task)
+
   spec window = task.window
   claim window.deadline == task.rate_since + due_after(task.rate, task.runs_at_rate + 1)
   claim task.rate_since + caught_up_after(task.rate, task.runs_at_rate + 1)

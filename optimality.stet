@@ -1,4 +1,5 @@
-// Proves that PD2 meets every deadline if the rates fit, even while tasks come and go.
+// Proves that PD2 meets every deadline if the rates fit, even while tasks come, go and change
+// rates.
 //
 // The idea is that at every cutoff in the PD2 order, the tasks' backlogs add up to nothing or less.
 // For any one cutoff, a slot goes one of two ways.
@@ -7,12 +8,13 @@
 // - Or else no piece within it is kept waiting. Then no task ends up with more backlog than it had
 //   at another cutoff, `for_last_slot`, whose total was nothing or less too.
 //
-// A task that joins or leaves never adds to a total. And if more tasks were due in a slot than
-// there are workers, the total for just their pieces would be above nothing.
+// A task that joins, leaves or changes its rate never adds to a total. And if more tasks were due
+// in a slot than there are workers, the total for just their pieces would be above nothing.
 
 import ./backlog {
-  Cutoff, backlog, backlog_clears, backlog_follows_runs, cutoff_follows_ranks, due_piece_is_backlog,
-  held_backlog, held_backlog_moves_on, joins_without_backlog, leaves_without_backlog,
+  Cutoff, backlog, backlog_clears, backlog_follows_runs, changes_without_backlog,
+  cutoff_follows_ranks, due_piece_is_backlog, held_backlog, held_backlog_moves_on,
+  is_same_or_restarted, joins_without_backlog, leaves_without_backlog, released_piece_is_present,
 }
 import ./roster { are_most_urgent, counts_runs, due_count, keeps_order, load }
 import ./shares { Held, total }
@@ -47,7 +49,7 @@ pub spec fn held_ticks(entry: Held, now: Int, cutoff: Cutoff) -> Int {
 }
 
 pub spec fn Books.is_sound(self) -> Bool {
-  (every _, task in @tasks { task.is_even_at(@now) })
+  (every _, task in @tasks { task.is_even_at(@now) and not task.has_change_due(@now) })
     and load(@tasks) + total(@held) <= @workers * ticks_per_slot()
     and @is_on_track()
 }
@@ -168,6 +170,8 @@ proof fn open_slot_clears(after: Books, before: Books, picks: [TaskId], cutoff: 
     picks.has(id) or task.window.release > now or not cutoff.includes_next(task)
   } by {
     prove every pick in picks { cutoff.includes_next(before.tasks[pick]) } by {
+      released_piece_is_present(task, now)
+      released_piece_is_present(before.tasks[pick], now)
       cutoff_follows_ranks(pick, before.tasks[pick], id, task, cutoff)
     }
   }
@@ -207,7 +211,7 @@ proof fn freeing_keeps_backlog(held: [Held], now: Int, cutoff: Cutoff) {
 }
 
 pub proof fn join_stays_on_track(after: Books, before: Books, id: TaskId, task: Task) {
-  require before.is_sound(), task.runs == 0, task.joined_at == before.now
+  require before.is_sound(), task.begins(task.rate, before.now)
   require after.now == before.now, after.held == before.held
   require after.tasks.entry_list()
     == before.tasks.entry_list() + [MapEntry { key: id, value: task }]
@@ -220,6 +224,35 @@ pub proof fn join_stays_on_track(after: Books, before: Books, id: TaskId, task: 
   } by {
     // The new task adds nothing to the total.
     joins_without_backlog(task, cutoff)
+    prove before.tasks_backlog(cutoff) + before.shares_backlog(cutoff) <= 0
+  }
+}
+
+pub proof fn changes_stay_on_track(after: Books, before: Books) {
+  require before.is_on_track(), after.now == before.now, after.held == before.held
+  require keeps_order(after.tasks, before.tasks)
+  require every id, was in before.tasks {
+    was.is_even_at(before.now)
+      and after.tasks.get(id) is some(task)
+      and is_same_or_restarted(was, task, before.now)
+  }
+
+  claim after.is_on_track()
+
+  (now, entries) = (before.now, before.tasks.entry_list())
+  prove every cutoff: Cutoff {
+    if cutoff.is_after(now) {
+      after.tasks_backlog(cutoff) + after.shares_backlog(cutoff) <= 0
+    }
+  } by {
+    prove every i, entry in entries {
+      task_ticks(after.tasks.entry_list()[i].value, now, cutoff)
+        <= task_ticks(entry.value, now, cutoff)
+    } by {
+      changes_without_backlog(entry.value, after.tasks.entry_list()[i].value, now, cutoff)
+    }
+
+    prove after.tasks_backlog(cutoff) <= before.tasks_backlog(cutoff)
     prove before.tasks_backlog(cutoff) + before.shares_backlog(cutoff) <= 0
   }
 }

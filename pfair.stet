@@ -5,20 +5,29 @@ pub module
 
 must only panic explicitly
 
+part proofs/pfair
+
 import sorted { Entry }
 import ./optimality {
-  Books, departure_stays_on_track, few_are_due, join_stays_on_track, slot_stays_on_track,
+  Books, changes_stay_on_track, departure_stays_on_track, few_are_due, join_stays_on_track,
+  slot_stays_on_track,
 }
 import ./rate
-import ./roster { Roster, load_at, runs_keep_load }
+import ./roster {
+  Roster, late_load_rises, load, load_at, load_follows_change, load_follows_removal,
+  same_rates_keep_load,
+}
 import ./seating {
   Seat, Seating, are_apart, fills_vacancies_first, has_nobody_twice, is_only_moved_for_cause,
   seats_are_counted, tasks_stay_apart,
 }
-import ./shares { Shares, end_of_time, total_at, total_at_bounds }
-import ./task { goes_first, out_of_numbers }
+import ./shares { Shares, end_of_time, freeing_keeps_total_at, total_at, total_at_bounds }
+import ./task {
+  goes_first, is_near_its_share, leaves_within_period, out_of_numbers, period_end_settles,
+  share_carries_over,
+}
 import ./ticks { ticks, ticks_per_slot }
-import ./window { lag }
+import ./window { max_freed_at }
 
 pub type NoRoom = shares.NoRoom
 pub type Rate = rate.Rate
@@ -44,14 +53,18 @@ pub ChangeError is Shown {
 pub type Scheduler { roster: Roster, shares: Shares, seating: Seating }
   // No task is ever a whole slot from its exact share.
   claim @roster.is_even()
+  // No change is left waiting once its slot has come.
+  claim @roster.has_no_change_due()
   claim every id, seat in @seating.seats { @roster.tasks.has(id) and seat.slot < @roster.now }
   // The spare time is the workers', less the tasks' rates and the shares that are held back.
   claim every slot in @roster.now..end_of_time {
     @shares.unused_at(slot) == @capacity() - load_at(@roster.tasks, slot)
   }
+  // No slot is overbooked.
+  claim every slot in @roster.now..end_of_time { @booked_at(slot) <= @capacity() }
   // A share is only held back for a task that has left, and until a later slot.
   claim every entry in @shares.held_back.entries() {
-    entry.key.0 > @roster.now
+    @roster.now < entry.key.0 <= max_freed_at
       and entry.key.1 < @roster.next_id
       and not @roster.tasks.has(entry.key.1)
   }
@@ -74,6 +87,15 @@ spec fn Scheduler.capacity(self) -> Int { @seating.workers * ticks_per_slot() }
 // Whether one more task, from this slot on, would overbook no slot.
 spec fn Scheduler.has_room_from(self, start: Int, rate: Rate) -> Bool {
   every slot in start..end_of_time { @booked_at(slot) + ticks(rate) <= @capacity() }
+}
+
+// Whether it would overbook no slot if a task kept its present rate until `start`, and had this one
+// from then on, in place of any change that it has waiting.
+spec fn Scheduler.has_room_to_change(self, task: Task, rate: Rate, start: Int) -> Bool {
+  every slot in @now()..end_of_time {
+    others = @booked_at(slot) - ticks(task.rate_at(slot))
+    others + (if slot < start { ticks(task.rate) } else { ticks(rate) }) <= @capacity()
+  }
 }
 
 pub fn Scheduler.new(workers: Size) -> Scheduler {
@@ -99,9 +121,10 @@ pub fn Scheduler.add(edit self, rate: Rate) -> TaskId fails NoRoom {
   claim if succeeds {
     (old self).task(result) is none
       and @task(result) is some(added)
-      and added.rate == rate
+      and added.begins(rate, @now())
       and added.joined_at == @now()
       and added.runs == 0
+      and added.share_at(@now()) == 0
       and every other: TaskId { other == result or @task(other) == (old self).task(other) }
   } else {
     identical(self, old self)
@@ -122,7 +145,8 @@ pub fn Scheduler.add(edit self, rate: Rate) -> TaskId fails NoRoom {
     }
   }
 
-  proof total_at_bounds(@shares.held_back.entries(), @roster.now)
+  claim if fails NoRoom { fits_at: some(first) } { @now() < first < end_of_time }
+
   spec before = @books()
   proof books_are_sound(self)
   @shares.reserve(rate, @roster.now)
@@ -137,14 +161,67 @@ pub fn Scheduler.add(edit self, rate: Rate) -> TaskId fails NoRoom {
 pub fn Scheduler.change_rate(edit self, id: TaskId, rate: Rate) -> Int fails ChangeError {
   claim terminates
   claim out_of_numbers never called
+  claim @now() == (old self).now() and identical(@seating, old @seating)
+  claim @shares.held_back.entries() == (old @shares.held_back).entries()
+  claim every other: TaskId { other == id or @task(other) == (old self).task(other) }
+  claim if fails { identical(self, old self) }
+  claim (fails :task_gone) == ((old self).task(id) is none)
+
+  // The change is made at once, or else waits for the slot that's returned. Either way, the task
+  // keeps its history.
+  claim if succeeds {
+    (old self).task(id) is some(before)
+      and @task(id) is some(after)
+      and after.joined_at == before.joined_at
+      and after.runs == before.runs
+      and if rate == before.rate {
+        result == @now() and after.is_runs_past(before, 0) and after.change is none
+      } else if result == @now() {
+        after.begins(rate, @now())
+      } else {
+        after.is_runs_past(before, 0)
+          and after.change is some(change)
+          and change.rate == rate
+          and change.starts_at == result
+      }
+  }
+
+  claim if (old self).task(id) is some(before) and @task(id) is some(after) {
+    after.share_at(@now()) == before.share_at(@now())
+  }
+
+  // It's given the first period end that overbooks no slot, and only refused if there's none.
+  claim if succeeds and (old self).task(id) is some(task) {
+    result >= @now()
+      and (rate == task.rate or task.is_period_end(result))
+      and (old self).has_room_to_change(task, rate, result)
+  }
+
+  claim if (old self).task(id) is some(task) {
+    every start in @now()..end_of_time {
+      if (rate == task.rate or task.is_period_end(start))
+          and (old self).has_room_to_change(task, rate, start) {
+        succeeds and result <= start
+      }
+    }
+  }
 
   task = @task(id) else fail :task_gone
+  proof room_matches(self, id, rate)
   starts_at = @shares.slot_for_change(task, rate, @roster.now) else fail :no_room
+  proof if rate != task.rate { period_end_settles(task, @roster.now, starts_at) }
   change: RateChange? = if rate == task.rate { none } else { RateChange { rate, starts_at } }
+  spec before = @books()
   @shares.replace_change(task, change)
   @roster.set_change(id, change)
+  spec booked = @books()
+  proof load_follows_change(booked.tasks, before.tasks, id)
+  proof changes_stay_on_track(booked, before)
   @shares.settle_due(@roster.now)
   @roster.start_due_changes()
+  proof same_rates_keep_load(@roster.tasks, booked.tasks, @roster.now)
+  proof changes_stay_on_track(@books(), booked)
+  proof share_carries_over(booked.tasks[id], @roster.tasks[id], @roster.now)
   starts_at
 }
 
@@ -175,7 +252,7 @@ pub fn Scheduler.remove(edit self, id: TaskId) -> Int? {
       and not @roster.tasks.is_empty()
       and (old self).task(id) is some(gone) {
     free == max(@now(), gone.may_leave_at())
-      and lag(gone.rate, free - gone.joined_at, gone.runs) >= 0
+      and gone.lag_at(free) >= 0
       and (free == @now() or @shares.held_back.get((free, id)) == gone.rate)
   }
 
@@ -192,9 +269,16 @@ pub fn Scheduler.remove(edit self, id: TaskId) -> Int? {
   }
 
   free_at = max(@roster.now, departing.share_needed_until())
+  proof load_follows_removal(@roster.tasks, before.tasks, id)
+  proof leaves_within_period(departing, @roster.now)
   @shares.hold_back(id, departing, until: free_at)
   spec held = @shares.held_back.entries()
+  prove every slot in @roster.now..end_of_time {
+    @shares.spare_at(slot) >= (old @shares).spare_at(slot)
+  }
+
   @shares.settle_due(@roster.now)
+  proof freeing_keeps_total_at(held, @roster.now)
   proof departure_stays_on_track(@books(), before, held, Entry {
     key: (free_at, id),
     value: departing.rate,
@@ -218,15 +302,20 @@ pub fn Scheduler.step(edit self) -> List<TaskId?> {
       == if key.0 > @now() { (old @shares.held_back).get(key) } else { none }
   }
 
-  // The tasks that are given a worker are just the ones whose runs are counted.
+  // The tasks that are given a worker are just the ones whose runs are counted, and a rate changes
+  // at just the slot that it was waiting for.
   claim every id: TaskId {
-    if result.has(some(id)) {
-      (old self).task(id) is some(before)
-        and @task(id) is some(after)
-        and after.is_one_run_past(before)
+    if (old self).task(id) is some(before) {
+      @task(id) is some(after) and after.is_slot_past(before, result.has(some(id)), @now())
     } else {
-      @task(id) == (old self).task(id)
+      @task(id) is none and not result.has(some(id))
     }
+  }
+
+  // Each task's exact share grows by the rate that it had in this slot.
+  claim every id, before in old @roster.tasks {
+    @task(id) is some(after)
+      and after.share_at(@now()) == before.share_at((old self).now()) + ticks(before.rate)
   }
 
   // A task that runs has been released, and one that's passed over loses to every task that runs.
@@ -278,10 +367,20 @@ pub fn Scheduler.step(edit self) -> List<TaskId?> {
   proof few_are_due(before)
   slot = @now()
   picks = @roster.run_slot(@workers())
-  proof runs_keep_load(@roster.tasks, old @roster.tasks, picks)
+  proof same_rates_keep_load(@roster.tasks, before.tasks, @roster.now)
   @shares.settle_due(@roster.now)
-  proof slot_stays_on_track(@books(), before, picks)
+  spec filled = @books()
+  proof slot_stays_on_track(filled, before, picks)
   @roster.start_due_changes()
+  proof same_rates_keep_load(@roster.tasks, filled.tasks, @roster.now)
+  proof changes_stay_on_track(@books(), filled)
+  prove every id, was in before.tasks {
+    @roster.tasks.get(id) is some(after)
+      and after.share_at(@roster.now) == was.share_at(slot) + ticks(was.rate)
+  } by {
+    share_carries_over(filled.tasks[id], @roster.tasks[id], @roster.now)
+  }
+
   prove every id, _ in @seating.seats { @roster.tasks.has(id) }
   placed = @seating.place(picks, slot)
   proof if @roster.tasks.size <= @seating.workers and are_apart(old @seating.seats) {
@@ -301,4 +400,12 @@ spec fn Scheduler.books(self) -> Books {
   }
 }
 
-proof fn books_are_sound(scheduler: Scheduler) { claim scheduler.books().is_sound() }
+// However often rates change, no task is ever a whole slot from its exact share. That starts at 0
+// in `add`, grows by the task's rate in each `step`, and is left alone by every other call.
+pub proof fn no_task_drifts(scheduler: Scheduler, id: TaskId) {
+  claim if scheduler.task(id) is some(task) {
+    (task.share_at(scheduler.now()) - task.runs * ticks_per_slot()).abs() < ticks_per_slot()
+  }
+
+  if scheduler.task(id) is some(task) { is_near_its_share(task, scheduler.now()) }
+}

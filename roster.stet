@@ -6,7 +6,7 @@ import sorted { SortedMap }
 import ./rate { Rate }
 import ./task { Rank, RateChange, Task, TaskId, are_distinct, out_of_numbers, stays_even }
 import ./ticks { ticks }
-import ./window { max_count }
+import ./window { max_count, max_freed_at }
 
 // Each task is either waiting or ready, so a slot never has to look at all the tasks.
 pub type Roster {
@@ -37,7 +37,9 @@ pub type Roster {
       and task.window.release <= @now
   }
   claim every id, task in @tasks {
-    if task.change is some(change) { @changing.has((change.starts_at, id)) }
+    if task.change is some(change) {
+      @changing.has((change.starts_at, id)) and change.starts_at >= @now
+    }
   }
   claim every entry in @changing.entries() {
     @tasks.get(entry.key.1) is some(task)
@@ -47,6 +49,10 @@ pub type Roster {
 
 pub spec fn Roster.is_even(self) -> Bool {
   every _, task in @tasks { task.is_even_at(@now) }
+}
+
+pub spec fn Roster.has_no_change_due(self) -> Bool {
+  every _, task in @tasks { not task.has_change_due(@now) }
 }
 
 // The ticks of each slot that the tasks' rates add up to.
@@ -108,6 +114,22 @@ pub fn Roster.remove(edit self, id: TaskId) -> Task? {
 
 // Replaces a task's waiting change. That may change its next piece's window, and so its rank.
 pub fn Roster.set_change(edit self, id: TaskId, change: RateChange?) {
+  proved require @tasks.get(id) is some(task)
+    and if change is some(booked) {
+      booked.starts_at >= @now
+        and task.is_period_end(booked.starts_at)
+        and task.lag_at(booked.starts_at) >= 0
+        and booked.frees_in_time(task.rate)
+    }
+
+  claim @now == old @now and keeps_order(@tasks, old @tasks)
+  claim @tasks.get(id) is some(after)
+    and after.is_runs_past((old @tasks)[id], 0)
+    and after.change == change
+  claim every other: TaskId { other == id or @tasks.get(other) == (old @tasks).get(other) }
+  claim @tasks.entry_list() == map_with_entry((old @tasks).entry_list(), id, @tasks[id])
+  claim if (old self).is_even() { @is_even() }
+
   edit task = @tasks[id]
   _ = @ready.remove(Rank.of(id, task.window))
   if task.change is some(dropped) { _ = @changing.remove((dropped.starts_at, id)) }
@@ -118,7 +140,20 @@ pub fn Roster.set_change(edit self, id: TaskId, change: RateChange?) {
 
 // Gives their new rates to the tasks whose changes are due.
 pub fn Roster.start_due_changes(edit self) {
+  proved require @is_even()
+  claim @now == old @now and keeps_order(@tasks, old @tasks)
+  claim @is_even() and @has_no_change_due()
+  claim starts_changes(@tasks, old @tasks, @now)
+
   while @changing.first() is some(entry) and entry.key.0 <= @now {
+    invariant @now == old @now and keeps_order(@tasks, old @tasks) and @is_even()
+    invariant every id: TaskId {
+      @tasks.get(id) == (old @tasks).get(id)
+        or ((old @tasks).get(id) is some(was)
+          and @tasks.get(id) is some(task)
+          and task.is_brought_up_to(was, @now))
+    }
+
     decreases @changing.size
 
     due = @changing.pop_first() else never
@@ -128,7 +163,7 @@ pub fn Roster.start_due_changes(edit self) {
 
 // Picks the tasks for the current slot, most urgent first, and moves on to the next slot.
 pub fn Roster.run_slot(edit self, workers: Size) -> List<TaskId> {
-  proved require due_count(@tasks, @now) <= workers
+  proved require due_count(@tasks, @now) <= workers and @has_no_change_due()
   claim @now == old @now + 1 and @next_id == old @next_id
   claim keeps_order(@tasks, old @tasks)
   claim result.size <= workers and are_distinct(result)
@@ -174,7 +209,7 @@ fn Roster.release_pieces(edit self) {
 }
 
 fn Roster.run_most_urgent(edit self, workers: Size) -> List<TaskId> {
-  proved require @now < max_count
+  proved require @now < max_count and @has_no_change_due()
   claim @now == old @now and result.size <= workers and are_distinct(result)
   claim counts_runs(@tasks, old @tasks, result) and keeps_order(@tasks, old @tasks)
   claim took_least(result, self, old self)
@@ -195,7 +230,7 @@ fn Roster.run_most_urgent(edit self, workers: Size) -> List<TaskId> {
 // A task that runs goes back to waiting even if its next piece has already been released, which is
 // what keeps it from being picked twice.
 fn Roster.run_first(edit self) -> TaskId? {
-  proved require @now < max_count
+  proved require @now < max_count and @has_no_change_due()
   claim @now == old @now and keeps_order(@tasks, old @tasks)
   claim if result is some(id) {
     (old @tasks).get(id) is some(before)
@@ -251,6 +286,17 @@ pub spec fn counts_runs(
       before.get(id) is some(was) and after.get(id) is some(task) and task.is_one_run_past(was)
     } else {
       after.get(id) == before.get(id)
+    }
+  }
+}
+
+// Whether the changes that are due have been made, and nothing else about the tasks has changed.
+pub spec fn starts_changes(after: Map<TaskId, Task>, before: Map<TaskId, Task>, now: Int) -> Bool {
+  every id: TaskId {
+    if before.get(id) is some(was) {
+      after.get(id) is some(task) and task.is_brought_up_to(was, now)
+    } else {
+      not after.has(id)
     }
   }
 }

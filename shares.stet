@@ -3,12 +3,13 @@
 
 part proofs/shares
 
-import sorted { Entry, SortedMap }
+import sorted { Entry, Iter, SortedMap }
 import ./rate { Rate }
-import ./shifts { Shifts }
+import ./shifts { Booked, Shifts, gain_by, raises_bound_the_fall }
 import ./spare { Spare }
-import ./task { RateChange, Task, TaskId }
-import ./ticks { ticks, ticks_per_slot }
+import ./task { RateChange, Task, TaskId, period_ends_are_apart, booked_rate }
+import ./ticks { rates_compare_in_ticks, ticks, ticks_per_slot }
+import ./window { max_freed_at, max_start }
 
 // `fits_at` is the first slot at which the rate would fit if no other task came or went. It's none
 // if there won't be room even once every share is freed and every waiting change is made.
@@ -37,7 +38,6 @@ pub type Shares {
   pub readonly held_back: SortedMap<(Int, TaskId), Rate>,
 }
   claim @held_back.is_valid()
-  claim every slot: Int { @spare_at(slot) >= 0 }
 
 // The ticks of a slot that will belong to no running task, and so be either spare or held back.
 pub spec fn Shares.unused_at(self, slot: Int) -> Int {
@@ -53,6 +53,29 @@ pub spec fn total(held: [Held]) -> Int { held.sum(entry => ticks(entry.value)) }
 // The ticks of a slot that are held back.
 pub spec fn total_at(held: [Held], slot: Int) -> Int {
   held.sum(entry => if entry.key.0 > slot { ticks(entry.value) } else { 0 })
+}
+
+pub spec fn Shares.has_room_from(self, start: Int, rate: Rate) -> Bool {
+  every slot in start..end_of_time { @spare_at(slot) >= ticks(rate) }
+}
+
+// The ticks of a slot that the other tasks leave for this one.
+pub spec fn Shares.room_for(self, task: Task, slot: Int) -> Int {
+  @spare_at(slot) + ticks(task.rate_at(slot))
+}
+
+// Whether a task has room for its present rate until `start`, and for this one from then on.
+pub spec fn Shares.allows(self, task: Task, rate: Rate, start: Int, now: Int) -> Bool {
+  every slot in now..end_of_time {
+    @room_for(task, slot) >= if slot < start { ticks(task.rate) } else { ticks(rate) }
+  }
+}
+
+// Whether all the room that a task will get comes soon enough for its slot to fit an Int.
+pub spec fn Shares.frees_in_time(self, task: Task) -> Bool {
+  every early in max_freed_at..end_of_time {
+    every late in early..end_of_time { @room_for(task, late) <= @room_for(task, early) }
+  }
 }
 
 // Whether `first` is the earliest slot in `start..=end` from which so many ticks stay spare until
@@ -72,6 +95,19 @@ pub fn Shares.new(workers: Size) -> Shares {
 
 // Takes a rate out of every slot from now on.
 pub fn Shares.reserve(edit self, rate: Rate, now: Size) fails NoRoom {
+  claim succeeds == (old self).has_room_from(now, rate)
+  claim if succeeds {
+    identical(@held_back, old @held_back)
+      and every slot: Int { @unused_at(slot) == (old self).unused_at(slot) - ticks(rate) }
+  } else {
+    identical(self, old self)
+  }
+
+  claim if fails NoRoom { fits_at } {
+    @is_first_with_room(fits_at else end_of_time, ticks(rate), now, end_of_time)
+      and fits_at != end_of_time
+  }
+
   left = @spare.minus(rate)
   first = @first_slot_with_room(left, now, end_of_time)
   if first > now {
@@ -84,27 +120,68 @@ pub fn Shares.reserve(edit self, rate: Rate, now: Size) fails NoRoom {
 // Returns the slot from which a task could have this rate, or none if there isn't one. The change
 // that it already has waiting is left out of account.
 pub fn Shares.slot_for_change(self, task: Task, rate: Rate, now: Size) -> Int? {
-  // The task is booked at its present rate until `turn`, and at `later` from then on.
-  turn = task.change?.starts_at else now
-  later = task.change?.rate else task.rate
-  var fits_at = @first_slot_for_swap(later, rate, turn, end_of_time)
+  proved require task.rate_since <= now and not task.has_change_due(now) and @frees_in_time(task)
+  proved require every slot in now..end_of_time { @spare_at(slot) >= 0 }
+  claim if result is some(start) {
+    now <= start <= max_start
+      and @allows(task, rate, start, now)
+      and (ticks(rate) >= ticks(task.rate) or start <= max_freed_at)
+  }
+
+  claim if rate == task.rate {
+    result == now or (result is none and not @allows(task, rate, now, now))
+  } else {
+    (if result is some(start) { task.is_period_end(start) }) and every other in now..end_of_time {
+      if task.is_period_end(other) and @allows(task, rate, other, now) {
+        result is some(start) and start <= other
+      }
+    }
+  }
+
+  fits_at = @first_slot_for_task(task, rate, now)
+  prove fits_at == now or every other in now..fits_at { not @allows(task, rate, other, now) }
   if fits_at == end_of_time { return none }
-  if fits_at == turn { fits_at = @first_slot_for_swap(task.rate, rate, now, turn) }
   if rate == task.rate {
     return if fits_at == now { now } else { none }
   }
 
+  prove fits_at == now or @room_for(task, fits_at - 1) < @room_for(task, fits_at)
+  prove fits_at <= max_freed_at
+  start = task.period_end_from(fits_at)
+  prove every other in fits_at..start { not task.is_period_end(other) } by {
+    period_ends_are_apart(task, other, start)
+  }
+
   // It keeps its present rate until then, and may have promised that room to another task.
-  slot = task.period_end_from(fits_at)
-  if slot > turn and @first_slot_for_swap(later, task.rate, turn, slot) > turn { return none }
-  slot
+  if task.change is some(cut) and cut.starts_at < start {
+    regained_at = @first_slot_for_swap(cut.rate, task.rate, cut.starts_at, start)
+    if regained_at > cut.starts_at {
+      prove @room_for(task, regained_at - 1) < ticks(task.rate)
+      return none
+    }
+  }
+
+  start
+}
+
+// Returns the first slot from which the other tasks leave room for this one to have this rate.
+fn Shares.first_slot_for_task(self, task: Task, rate: Rate, now: Size) -> Int {
+  proved require not task.has_change_due(now)
+  proved require every slot in now..end_of_time { @spare_at(slot) >= 0 }
+  claim result == now or (result > now and @room_for(task, result - 1) < ticks(rate))
+  claim every slot in result..end_of_time { @room_for(task, slot) >= ticks(rate) }
+
+  change = task.change else return @first_slot_for_swap(task.rate, rate, now, end_of_time)
+  first = @first_slot_for_swap(change.rate, rate, change.starts_at, end_of_time)
+  if first > change.starts_at { first } else { @first_slot_for_swap(task.rate, rate, now, first) }
 }
 
 // Like `first_slot_with_room`, for one rate in place of another.
 fn Shares.first_slot_for_swap(self, booked: Rate, wanted: Rate, start: Int, end: Int) -> Int {
-  proved require start <= end
+  proved require start <= end and every slot in start..end { @spare_at(slot) >= 0 }
   claim @is_first_with_room(result, ticks(wanted) - ticks(booked), start, end)
 
+  proof rates_compare_in_ticks(booked, wanted)
   if not booked.is_below(wanted) { return start }
   @first_slot_with_room(@spare.plus(booked).minus(wanted), start, end)
 }
@@ -115,25 +192,40 @@ fn Shares.first_slot_with_room(self, left: Spare, start: Int, end: Int) -> Int {
   proved require start <= end
   claim @is_first_with_room(result, @spare.ticks() - left.ticks(), start, end)
 
+  proof spare_is_bounded(self)
   if left.is_at_least(@shifts.raises) { return start }
 
   var shifts = @shifts.by_slot.iter(), held = @held_back.iter()
   var next_shift = shifts.next(), next_share = held.next()
   var spare = copy left, slot = start, first = start
+  spec (all_shifts, all_held) = (@shifts.by_slot.entries(), @held_back.entries())
+  spec wanted = @spare.ticks() - left.ticks()
+  spec var made = 0, freed = 0
   while slot < end {
+    invariant is_at(all_shifts, made, next_shift, shifts)
+      and is_at(all_held, freed, next_share, held)
+    invariant @has_passed(made, freed, slot) and slot <= end
+    invariant spare.ticks() == @spare_after(made, freed) - wanted
+    invariant @is_first_with_room(first, wanted, start, slot)
+    decreases all_shifts.size - made + all_held.size - freed + end - slot
+
     shift_at = min(end, next_shift?.key.0 else end)
     if next_shift is some(shift) and shift.key.0 <= slot {
       spare = shift.value.applied_to(spare)
       next_shift = shifts.next()
+      spec made += 1
     } else if not spare.is_negative() {
       // Only a shift can take room away, so no more shares need adding up before the next one.
+      proof spare_between(self, made, freed, slot, shift_at)
       slot = shift_at
     } else if next_share is some(share) and share.key.0 <= slot {
       spare = spare.plus(share.value)
       next_share = held.next()
+      spec freed += 1
     } else {
-      slot = min(shift_at, next_share?.key.0 else end)
-      first = slot
+      first = min(shift_at, next_share?.key.0 else end)
+      proof spare_between(self, made, freed, slot, first)
+      slot = first
     }
   }
 
@@ -142,6 +234,14 @@ fn Shares.first_slot_with_room(self, left: Spare, start: Int, end: Int) -> Int {
 
 // Books a change in place of the one that the task has waiting. Either may be none.
 pub fn Shares.replace_change(edit self, task: Task, change: RateChange?) {
+  claim identical(@held_back, old @held_back)
+  claim every slot: Int {
+    @unused_at(slot)
+      == (old self).unused_at(slot)
+        + ticks(task.rate_at(slot))
+        - ticks(booked_rate(task.rate, change, slot))
+  }
+
   @shifts.replace(task, change)
 }
 
@@ -158,7 +258,14 @@ pub fn Shares.hold_back(edit self, id: TaskId, task: Task, until: Int) {
     @held_back.entries(),
     (old @held_back).entries() + [Entry { key: (until, id), value: rate }],
   )
-  claim every slot: Int { @unused_at(slot) == (old self).unused_at(slot) + ticks(rate) }
+  claim every slot: Int {
+    @unused_at(slot) == (old self).unused_at(slot) + ticks(task.rate_at(slot))
+  }
+
+  claim every slot: Int {
+    total_at(@held_back.entries(), slot)
+      == total_at((old @held_back).entries(), slot) + if slot < until { ticks(rate) } else { 0 }
+  }
 
   @shifts.replace(task, none)
   _ = @held_back.put((until, id), task.rate)
@@ -186,5 +293,10 @@ pub fn Shares.settle_due(edit self, now: Size) {
     @spare = @spare.plus(freed.value)
   }
 
-  while @shifts.pop_due(now) is some(shift) { @spare = shift.applied_to(@spare) }
+  while @shifts.pop_due(now) is some(shift) {
+    invariant every slot in now..end_of_time { @unused_at(slot) == (old self).unused_at(slot) }
+    decreases @shifts.by_slot.size
+
+    @spare = shift.applied_to(@spare)
+  }
 }

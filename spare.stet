@@ -6,7 +6,7 @@ part proofs/spare
 
 import big { Integer }
 import ./rate { Rate }
-import ./ticks { tick_size, ticks, ticks_per_slot }
+import ./ticks { compares_in_ticks, tick_size, ticks, ticks_per_slot }
 
 spec data Ticks { count: Int }
 
@@ -32,7 +32,7 @@ pub fn Spare.new(workers: Size) -> Spare {
 pub fn Spare.is_negative(self) -> Bool {
   claim result == (@ticks() < 0)
 
-  @numerator.negative
+  @numerator.compare(Integer.from_int(0)) < 0
 }
 
 pub fn Spare.is_at_least(self, other: Spare) -> Bool {

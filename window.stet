@@ -5,9 +5,11 @@ import ./rate { Rate, max_period }
 // Slots and ids are counted up to this.
 pub const max_count = 1 << 56
 
-// The latest slot that a rate can be booked to start at. A cut waits for the end of a period, and a
-// raise may wait a period longer for its room.
-pub const max_start = max_count + 2 * max_period
+// A task gives up room within a period, so none is freed later than this.
+pub const max_freed_at = max_count + max_period
+
+// A raise may wait for that room, and then for the end of its own period.
+pub const max_start = max_freed_at + max_period
 
 // A piece has to run in one of the slots `release..deadline`.
 pub data Window {
