@@ -89,6 +89,7 @@ pub proof fn changes_without_backlog(before: Task, after: Task, now: Int, cutoff
     or backlog(after, now, cutoff) <= 0 <= backlog(before, now, cutoff)
 
   if not after.is_runs_past(before, 0) {
+    // It has no backlog at the old rate, and starts with none at the new one.
     period_end_settles(before, now, now)
     joins_without_backlog(after, cutoff)
   }
@@ -138,7 +139,6 @@ pub proof fn cutoff_follows_ranks(a_id: TaskId, a: Task, b_id: TaskId, b: Task, 
   require has_present_window(a), has_present_window(b)
   claim if cutoff.includes_next(b) { cutoff.includes_next(a) }
 
-  window_matches(a)
   window_matches(b)
 }
 
@@ -158,10 +158,6 @@ pub proof fn due_piece_is_backlog(task: Task, now: Size) {
 // Whether a task's next piece is one of its present rate.
 pub spec fn has_present_window(task: Task) -> Bool {
   task.window.is_after(task.rate, task.rate_since, task.runs_at_rate)
-}
-
-pub proof fn released_piece_is_present(task: Task, now: Int) {
-  claim if task.window.release <= now and not task.has_change_due(now) { has_present_window(task) }
 }
 
 proof fn window_matches(task: Task) {

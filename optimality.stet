@@ -14,7 +14,7 @@
 import ./backlog {
   Cutoff, backlog, backlog_clears, backlog_follows_runs, changes_without_backlog,
   cutoff_follows_ranks, due_piece_is_backlog, held_backlog, held_backlog_moves_on,
-  is_same_or_restarted, joins_without_backlog, leaves_without_backlog, released_piece_is_present,
+  is_same_or_restarted, joins_without_backlog, leaves_without_backlog,
 }
 import ./roster { are_most_urgent, counts_runs, due_count, keeps_order, load }
 import ./shares { Held, total }
@@ -67,8 +67,6 @@ pub proof fn few_are_due(books: Books) {
   } by {
     due_piece_is_backlog(entry.value, now)
   }
-
-  prove every entry in books.held { 0 <= held_ticks(entry, now, cutoff) + ticks(entry.value) }
 
   count_scales(entries, entry => entry.value.window.deadline <= now + 1, scale)
   prove scale * due_count(books.tasks, now) <= books.tasks_backlog(cutoff) + load(books.tasks)
@@ -141,23 +139,10 @@ proof fn filled_slot_pays(after: Books, before: Books, picks: [TaskId], cutoff: 
 
   count_scales(entries, entry => picks.has(entry.key), scale)
   roster.picks_are_counted(picks, before.tasks, entry => picks.has(entry.key))
-  sums_compare(
-    after.tasks.entry_list(),
-    entries,
-    entry => task_ticks(entry.value, now + 1, cutoff),
-    entry => task_ticks(entry.value, now, cutoff)
-      + ticks(entry.value.rate)
-      - scale * Int(picks.has(entry.key)),
-  )
   prove after.tasks_backlog(cutoff)
     <= before.tasks_backlog(cutoff)
       + load(before.tasks)
       - scale * entries.count(entry => picks.has(entry.key))
-}
-
-proof fn sums_compare<T: Exact>(a: [T], b: [T], f: fn(T) -> Int, g: fn(T) -> Int) {
-  require a.size == b.size, every i in 0..a.size { f(a[i]) <= g(b[i]) }
-  claim a.sum(f) <= b.sum(g)
 }
 
 proof fn open_slot_clears(after: Books, before: Books, picks: [TaskId], cutoff: Cutoff) {
@@ -170,8 +155,6 @@ proof fn open_slot_clears(after: Books, before: Books, picks: [TaskId], cutoff: 
     picks.has(id) or task.window.release > now or not cutoff.includes_next(task)
   } by {
     prove every pick in picks { cutoff.includes_next(before.tasks[pick]) } by {
-      released_piece_is_present(task, now)
-      released_piece_is_present(before.tasks[pick], now)
       cutoff_follows_ranks(pick, before.tasks[pick], id, task, cutoff)
     }
   }
@@ -201,6 +184,7 @@ proof fn shares_move_on(after: Books, before: Books, cutoff: Cutoff) {
     held_ticks(entry, now + 1, cutoff) <= held_ticks(entry, now, cutoff) + ticks(entry.value)
       and held_ticks(entry, now + 1, cutoff) <= held_ticks(entry, now, cutoff.for_last_slot(now))
   } by {
+    // Both bounds hold for each share by itself.
     held_backlog_moves_on(entry.value, entry.key.0, now, cutoff)
   }
 }
@@ -224,7 +208,6 @@ pub proof fn join_stays_on_track(after: Books, before: Books, id: TaskId, task: 
   } by {
     // The new task adds nothing to the total.
     joins_without_backlog(task, cutoff)
-    prove before.tasks_backlog(cutoff) + before.shares_backlog(cutoff) <= 0
   }
 }
 
@@ -251,9 +234,6 @@ pub proof fn changes_stay_on_track(after: Books, before: Books) {
     } by {
       changes_without_backlog(entry.value, after.tasks.entry_list()[i].value, now, cutoff)
     }
-
-    prove after.tasks_backlog(cutoff) <= before.tasks_backlog(cutoff)
-    prove before.tasks_backlog(cutoff) + before.shares_backlog(cutoff) <= 0
   }
 }
 

@@ -181,7 +181,6 @@ fn Shares.first_slot_for_swap(self, booked: Rate, wanted: Rate, start: Int, end:
   proved require start <= end and every slot in start..end { @spare_at(slot) >= 0 }
   claim @is_first_with_room(result, ticks(wanted) - ticks(booked), start, end)
 
-  proof rates_compare_in_ticks(booked, wanted)
   if not booked.is_below(wanted) { return start }
   @first_slot_with_room(@spare.plus(booked).minus(wanted), start, end)
 }
@@ -280,10 +279,6 @@ pub fn Shares.settle_due(edit self, now: Size) {
   }
 
   while @held_back.first() is some(entry) and entry.key.0 <= now {
-    invariant every key: (Int, TaskId) {
-      key.0 <= now or @held_back.get(key) == (old @held_back).get(key)
-    }
-
     invariant every slot in now..end_of_time { @unused_at(slot) == (old self).unused_at(slot) }
     invariant @held_back.entries().filter(held => held.key.0 > now)
       == (old @held_back).entries().filter(held => held.key.0 > now)
@@ -294,7 +289,6 @@ pub fn Shares.settle_due(edit self, now: Size) {
   }
 
   while @shifts.pop_due(now) is some(shift) {
-    invariant every slot in now..end_of_time { @unused_at(slot) == (old self).unused_at(slot) }
     decreases @shifts.by_slot.size
 
     @spare = shift.applied_to(@spare)

@@ -114,10 +114,6 @@ fn Shifts.add(edit self, shift: Shift) {
   if not total.tasks.is_zero() { _ = @by_slot.put(key, total) }
   prove @by_slot.entries().sum(entry => entry.value.taken())
     == rest.sum(entry => entry.value.taken()) + merged.taken()
-  prove every time: Int {
-    gain_by(@by_slot.entries(), time)
-      == gain_by(rest, time) + if shift.slot <= time { merged.gain() } else { 0 }
-  }
 
   @raises = shift.tallied(@raises, shift.tasks)
 }

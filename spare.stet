@@ -76,7 +76,6 @@ fn Spare.add(self, slots: Integer, rate: Rate) -> Spare {
   (own_part, period_part, shared) = cancel(@denominator, rate.period)
   total = @numerator.mul_int(period_part).add(own_part.mul(slots))
   spec unreduced = @numerator.value() * rate.period + slots.value() * @denominator.value()
-  prove total.value() * shared == unreduced
   (numerator, shared_part, _) = cancel(total, shared)
   denominator = own_part.mul_int(period_part * shared_part)
   spec count = @ticks() + slots.value() * tick_size(rate)

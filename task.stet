@@ -156,9 +156,6 @@ pub proof fn stays_even(before: Task, after: Task, slot: Int) {
 proof fn lag_is_whole(task: Task, slot: Int) {
   require task.is_period_end(slot)
   claim task.lag_at(slot) == 0 or task.lag_at(slot).abs() >= task.rate.period
-
-  periods = (slot - task.rate_since) / task.rate.period
-  prove task.lag_at(slot) == (periods * task.rate.slots - task.runs_at_rate) * task.rate.period
 }
 
 // By its next period end a task has paid for its runs, and would be free to leave.
@@ -169,7 +166,6 @@ pub proof fn period_end_settles(task: Task, now: Int, slot: Int) {
 
   lag_is_whole(task, slot)
   periods = (slot - task.rate_since) / task.rate.period
-  prove task.lag_at(slot) >= 0
   catches_up_in_period(task.rate, task.runs_at_rate, periods)
 }
 
@@ -181,7 +177,6 @@ pub proof fn leaves_within_period(task: Task, now: Size) {
   claim if task.change is some(change) { task.may_leave_at() <= change.starts_at }
 
   period_end_settles(task, now, task.period_end_from(now))
-  if task.change is some(change) { period_end_settles(task, now, change.starts_at) }
 }
 
 proof fn catches_up_in_period(rate: Rate, piece: Int, periods: Int) {
@@ -190,7 +185,6 @@ proof fn catches_up_in_period(rate: Rate, piece: Int, periods: Int) {
 
   (due, gain) = (due_after(rate, piece), rate.period - rate.slots)
   prove due <= periods * rate.period
-  prove (due - 1 - piece) * rate.slots < piece * gain
   prove piece * gain <= periods * gain * rate.slots
   prove due - piece <= periods * gain
 }
@@ -205,18 +199,12 @@ pub proof fn share_carries_over(before: Task, after: Task, now: Int) {
     after.is_brought_up_to(before, now)
   claim after.share_at(now) == before.share_at(now)
 
-  if before.has_change_due(now) {
-    period_end_settles(before, now, now)
-    prove before.share_at(now) - before.runs * ticks_per_slot()
-      == before.lag_at(now) * tick_size(before.rate)
-  }
+  if before.has_change_due(now) { period_end_settles(before, now, now) }
 }
 
 pub proof fn is_near_its_share(task: Task, now: Int) {
   require task.is_even_at(now)
   claim (task.share_at(now) - task.runs * ticks_per_slot()).abs() < ticks_per_slot()
-
-  prove task.share_at(now) - task.runs * ticks_per_slot() == task.lag_at(now) * tick_size(task.rate)
 }
 
 internal fn Task.new(rate: Rate, joined_at: Size) -> Task {

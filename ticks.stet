@@ -29,8 +29,6 @@ pub spec fn ticks(rate: Rate) -> Int {
 
 pub proof fn rates_compare_in_ticks(a: Rate, b: Rate) {
   claim a.is_below(b) == (ticks(a) < ticks(b))
-
-  compares_in_ticks(a.slots, a.period, ticks(a), b.slots, b.period, ticks(b), ticks_per_slot())
 }
 
 // The fractions a/b and c/d compare as their ticks do.

@@ -29,7 +29,5 @@ proof fn room_matches(scheduler: Scheduler, id: TaskId, rate: Rate) {
     every late in early..end_of_time { shares.room_for(task, late) <= shares.room_for(task, early) }
   } by {
     late_load_rises(scheduler.roster.tasks, id, early, late)
-    total_at_bounds(shares.held_back.entries(), early)
-    total_at_bounds(shares.held_back.entries(), late)
   }
 }

@@ -24,8 +24,6 @@ pub proof fn load_follows_change(after: Map<TaskId, Task>, before: Map<TaskId, T
   claim every slot: Int {
     load_at(after, slot)
       == load_at(before, slot) + ticks(after[id].rate_at(slot)) - ticks(before[id].rate_at(slot))
-  } by {
-    map_sum_with(before.entry_list(), id, after[id], entry => ticks(entry.value.rate_at(slot)))
   }
 }
 
@@ -33,8 +31,6 @@ pub proof fn load_follows_removal(after: Map<TaskId, Task>, before: Map<TaskId, 
   require before.has(id), after.entry_list() == map_without_key(before.entry_list(), id)
   claim every slot: Int {
     load_at(after, slot) == load_at(before, slot) - ticks(before[id].rate_at(slot))
-  } by {
-    map_sum_without(before.entry_list(), id, entry => ticks(entry.value.rate_at(slot)))
   }
 }
 
@@ -44,8 +40,6 @@ pub proof fn late_load_rises(tasks: Map<TaskId, Task>, id: TaskId, early: Int, l
   claim load_at(tasks, early) - ticks(tasks[id].rate_at(early))
     <= load_at(tasks, late) - ticks(tasks[id].rate_at(late))
 
-  map_sum_without(tasks.entry_list(), id, entry => ticks(entry.value.rate_at(early)))
-  map_sum_without(tasks.entry_list(), id, entry => ticks(entry.value.rate_at(late)))
   sum_le(
     map_without_key(tasks.entry_list(), id),
     entry => ticks(entry.value.rate_at(early)),

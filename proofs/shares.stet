@@ -20,7 +20,6 @@ proof fn spare_is_bounded(shares: Shares) {
     shares.spare_at(slot) >= shares.spare.ticks() - shares.shifts.raises.ticks()
   } by {
     raises_bound_the_fall(shares.shifts)
-    total_at_bounds(shares.held_back.entries(), slot)
   }
 }
 
@@ -88,9 +87,6 @@ proof fn spare_between(shares: Shares, made: Int, freed: Int, start: Int, end: I
 proof fn gain_splits(shifts: [Booked], made: Int, slot: Int) {
   require 0 <= made <= shifts.size, every i, entry in shifts { (entry.key.0 <= slot) == (i < made) }
   claim gain_by(shifts, slot) == shifts[..made].sum(entry => entry.value.gain())
-
-  prove gain_by(shifts[made..], slot) == 0
-  prove gain_by(shifts[..made], slot) == shifts[..made].sum(entry => entry.value.gain())
 }
 
 proof fn total_at_splits(held: [Held], freed: Int, slot: Int) {
@@ -99,7 +95,4 @@ proof fn total_at_splits(held: [Held], freed: Int, slot: Int) {
   claim if every i in freed..held.size { held[i].key.0 > slot } {
     total_at(held, slot) == total(held) - total(held[..freed])
   }
-
-  total_at_bounds(held[..freed], slot)
-  total_at_bounds(held[freed..], slot)
 }
