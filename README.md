@@ -29,11 +29,11 @@ fn main() {
 |-|-|
 | `Rate(slots, period)` | Makes a rate. It fails with a `RateError` unless 1 ≤ slots ≤ period ≤ 10^18. |
 | `Scheduler(workers)` | Makes a scheduler with no tasks, at slot 0. |
-| `add(rate)` | Starts a task now, and returns its `TaskId`. If the rate doesn't fit, it fails with `NoRoom`, whose `fits_at` is the slot from which it would, or none if a task has to be removed first. That room isn't reserved for it. |
+| `add(rate)` | Starts a task now, and returns its `TaskId`. If the rate would overbook any slot, now or later, it fails with `NoRoom`, whose `fits_at` is the slot from which it would fit, or none if a task has to be removed or slowed first. That room isn't reserved for it. |
 | `step()` | Fills one slot. It returns each worker's task, or none for a worker that's idle. |
 | `change_rate(id, rate)` | Gives a task a new rate, and returns the slot from which that applies. It fails with a `ChangeError`, which is `:no_room` or `:task_gone`, and then changes nothing. |
-| `remove(id)` | Stops a task at once, and returns the slot from which its share can be reused. It returns none if the task is already gone. |
-| `task(id)` | Returns a task's `rate`, `joined_at` and `runs`, and the `window` of its next piece. |
+| `remove(id)` | Stops a task at once, drops any change that it has waiting, and returns the slot from which its share can be reused. It returns none if the task is already gone. |
+| `task(id)` | Returns a task's present `rate`, `joined_at` and `runs`, and any waiting `change`, which has a `rate` and a `starts_at`. Its `window` is the one that its next piece will have, even if that comes after the change. |
 | `now()`, `workers()` | Return the slot that the next `step` fills, and the number of workers. |
 
 The package runs nothing itself and reads no clock, so a slot is as long as you like.
@@ -47,6 +47,39 @@ answers as a new one would.
 **Only use a `TaskId` with the scheduler that gave it out.** An id from another scheduler isn't refused.
 It's taken for this scheduler's task of the same number, so `remove` would stop that task.
 
+## Changing a rate
+To move time from one task to another, ask for the cut first, so that the raise can count on its room:
+
+```stet
+import you/pfair { Rate, Scheduler }
+
+fn main() {
+  var scheduler = Scheduler(workers: 1)
+  video = scheduler.add(Rate(3, 4))
+  backup = scheduler.add(Rate(1, 4))
+  _ = scheduler.step()
+
+  cut_at = scheduler.change_rate(video, Rate(1, 4))
+  raised_at = scheduler.change_rate(backup, Rate(3, 4))
+  Console.print("video slows at slot {cut_at}, and backup speeds up at {raised_at}")  // Both are 4.
+}
+```
+
+A task's *period ends* are the slot at which its present rate began, and each whole period after it,
+with the rate in lowest terms. At those slots it has had exactly its share. A change takes effect at
+the first of them, now or later, that overbooks no slot, counting the other changes that are waiting and
+the shares that are held back. If there's none, it's refused. No further call is needed, and the task
+keeps its id, its worker, its place in ties, its `joined_at` and its `runs`.
+
+**A change can wait a whole period even when there's room.** A task at 1/1000 or 999/1000 that has just
+begun a period keeps that rate for the rest of those 1,000 slots. A raise may wait longer, for its room.
+
+- A task has one waiting change at most. Another request is judged as if that one weren't there, and
+  replaces it if it's accepted.
+- Asking for the present rate cancels a waiting change, and returns the current slot. That's refused
+  if another task has been promised the room.
+- Calls about other tasks never move a waiting change, even if they make room sooner. Asking again may.
+
 ## How it works
 A task's work is cut into pieces of one slot. Each has a window, from the first slot in which running
 it wouldn't put the task a whole slot ahead, to the deadline at which it would be a whole slot behind.
@@ -58,8 +91,10 @@ slot, that's when it would first no longer be behind.
 A departing task may have run early, at the others' expense, so its share is held back while any task
 remains, even one that has never run. At a rate of 1/2 or more, that's until the group deadline of the
 last piece that it ran. Otherwise it's until that piece's deadline, or one slot later if its window
-overlaps the next. At a rate near 0 or 1 that can be a whole period.
+overlaps the next. At a rate near 0 or 1 that can be a whole period. Only the task's present rate
+counts, and the pieces that it has run at that rate.
 
+## What calls cost
 On average a step took about 0.5 µs with 21 tasks on 4 workers, and 4 µs with 105,000 on 8
 (test/scale.stet). Some calls take much longer:
 - A step handles every piece that's released and every share that's freed in its slot. Releasing
@@ -70,15 +105,33 @@ On average a step took about 0.5 µs with 21 tasks on 4 workers, and 4 µs with 
   periods of 18 digits, an `add` averaged 0.2 ms, and with all those shares held back, a refusal took
   3.5 s.
 
+While many changes wait:
+- A step only handles those that are due in its slot. Starting 100,000 at once took 5 ms.
+- `task`, `remove` and a cut don't go through them. Nor does an `add` or a raise that would fit now even
+  if every waiting raise had been made. With 100,000 waiting, each took under 2 µs.
+- Any other `add` or raise, accepted or not, may go through all the waiting changes and the shares that
+  are held back. So may a request that takes back some or all of a waiting cut. That took 58 ms for
+  100,000 changes, so the time to rebalance a full scheduler can grow with the square of their number.
+- But changes with the same slot, old rate and new rate count as one. When 100,000 tasks on full
+  workers traded rates at one slot, each raise took 1.5 µs.
+- Long, unrelated periods slow these too. With 5,000 changes from periods of 18 digits, a call that
+  didn't go through them took up to 1.3 ms, and one that did took 0.5 s.
+
 ## How sure you can be
 **Proved,** for any rates, any number of workers, and any series of calls:
 - No task is ever a whole slot behind its exact share, or a whole slot ahead, whichever other tasks
-  come and go. The runs that are counted are just the ones that `step` returned. This includes a
-  proof that PD2 is optimal and that the departure rule is safe, which optimality.stet explains.
+  come and go, and however often rates change. That share is the sum of the rates that it had in each
+  slot since it joined. The runs that are counted are just the ones that `step` returned. This includes
+  a proof that PD2 is optimal and that departures and changes are safe, which optimality.stet explains.
 - No task runs on two workers in one slot.
-- A task is accepted exactly when its rate, the other tasks' rates and the shares that are held back
-  add up to no more than the workers. A refusal's `fits_at` is the first slot at which they would,
-  if no task came or went.
+- No slot is overbooked: the rates that the tasks will have in it, and the shares that will still be
+  held back, add up to no more than the workers. A task is accepted exactly when that stays true. A
+  refusal's `fits_at` is the first slot from which it would, if only steps followed.
+- A change is given its task's first period end that overbooks no slot, and a cancellation the current
+  slot. Either is refused just when it can't avoid overbooking one, or its task is gone, and says which.
+- An accepted change takes effect at just the slot that was returned, unless it's replaced or cancelled,
+  or its task is removed. The task keeps its id, worker, `joined_at` and `runs`, and its windows from
+  then on are those of a task that joined at that slot.
 - While any task remains, a departing task's share is held back until just the slot that's described
   above, which is the one that `remove` returns. By then the share has paid for all the task's runs.
 - Removing the last task returns the current slot. A scheduler with no tasks holds no share back, so
@@ -89,10 +142,10 @@ On average a step took about 0.5 µs with 21 tasks on 4 workers, and 4 µs with 
   worker, unless the worker goes to a task that ran there more recently.
 - A new or displaced task gets a worker that's no other task's, if one is left. So if there have never
   been more tasks than workers, no task ever moves.
-- A refused `add` changes nothing, adding or removing a task doesn't change another's progress, and
-  no id is given out twice.
-- `add`, `remove` and `step` always end. The package's own code can only panic in one place, and only
-  once 2^56 slots or ids have been used.
+- A refused `add` or `change_rate` changes nothing. Adding, changing or removing a task doesn't change
+  another's progress or waiting change, and no id is given out twice.
+- `add`, `change_rate`, `remove` and `step` always end. The package's own code can only panic in one
+  place, and only once 2^56 slots or ids have been used.
 
 **Where the proofs stop:** they don't cover running out of memory or stack, or a panic inside Stet's
 maps and big integers, such as at a map's limit of 2^32 - 1 tasks. `stet add` counts two calls of
@@ -107,5 +160,5 @@ the same answers as a new one. Speed is only measured.
 
 The tests also run every set that fills 1 to 3 workers with a common period of up to 9, random full
 sets, and sets that miss a deadline without a tie-breaker or with a share that's freed too soon.
-They compare picks, refusals and departure times with a slow model, on periods of up to 10^18 and up
-to 32 workers.
+They compare picks, windows, refusals, and the slots of departures and changes with a slow model, on
+periods of up to 10^18 and up to 32 workers.

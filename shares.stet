@@ -7,12 +7,12 @@ import sorted { Entry, Iter, SortedMap }
 import ./rate { Rate }
 import ./shifts { Booked, Shifts, gain_by, raises_bound_the_fall }
 import ./spare { Spare }
-import ./task { RateChange, Task, TaskId, period_ends_are_apart, booked_rate }
+import ./task { RateChange, Task, TaskId, booked_rate, period_ends_are_apart }
 import ./ticks { rates_compare_in_ticks, ticks, ticks_per_slot }
 import ./window { max_freed_at, max_start }
 
-// `fits_at` is the first slot at which the rate would fit if no other task came or went. It's none
-// if there won't be room even once every share is freed and every waiting change is made.
+// `fits_at` is the first slot at which the rate would fit if only steps followed. It's none if
+// there won't be room even once every share is freed and every waiting change is made.
 pub data NoRoom { fits_at: Int? }
 
 pub NoRoom is Shown {
@@ -194,6 +194,7 @@ fn Shares.first_slot_with_room(self, left: Spare, start: Int, end: Int) -> Int {
   proof spare_is_bounded(self)
   if left.is_at_least(@shifts.raises) { return start }
 
+  // Goes through both lists in order of slot. `first` is just past the last slot that was short.
   var shifts = @shifts.by_slot.iter(), held = @held_back.iter()
   var next_shift = shifts.next(), next_share = held.next()
   var spare = copy left, slot = start, first = start
