@@ -149,7 +149,8 @@ While many changes wait:
 
 **Where the proofs stop:** they don't cover running out of memory or stack, or a panic inside Stet's
 maps and big integers, such as at a map's limit of 2^32 - 1 tasks. `stet add` counts two calls of
-`panic`, of which only that one is in this package's source.
+`panic`, of which only that one is in this package's source. It also counts two loops that may not end,
+since it doesn't read the proof that every call does.
 
 **Checked on every step too:** that no task has fallen a whole slot behind. It's proved that this
 check never fails.

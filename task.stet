@@ -223,7 +223,9 @@ internal fn Task.record_run(edit self) {
   proof if @change is some(change) { lag_is_whole(self, change.starts_at) }
   @window = next_window(@rate, @rate_since, @runs_at_rate + 1, @change)
   @runs_at_rate += 1
-  @runs += 1
+
+  // `+= 1` would be let off as a count, and left as a guard that importers are warned of.
+  @runs = @runs + 1
 }
 
 // Returns its first period end that's no earlier than this slot.
