@@ -75,6 +75,24 @@ pub fn Seating.forget(edit self, id: TaskId) {
   if @seats.swap_remove(id) is some(seat) { @residents[seat.worker] -= 1 }
 }
 
+// The highest-numbered workers come or go. A task whose worker goes is left as if it had never run.
+pub fn Seating.set_workers(edit self, workers: Size) {
+  claim @workers == workers
+  claim every id: TaskId {
+    @seats.get(id)
+      == if (old @seats).get(id) is some(seat) and seat.worker < workers {
+        some(seat)
+      } else {
+        none
+      }
+  }
+
+  if workers < @workers { @seats.retain((_, seat) => seat.worker < workers) }
+  @residents.truncate(workers)
+  @residents.grow_to(workers, 0)
+  @workers = workers
+}
+
 fn Seating.record(edit self, id: TaskId, seat: Seat) {
   proved require seat.worker < @workers and every _, other in @seats { other != seat }
   claim @workers == old @workers and @seats.get(id) == seat

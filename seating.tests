@@ -48,3 +48,33 @@ test "a task that has to move doesn't push a third one off its worker" {
 test "a task that has moved stays on its new worker" {
   expect placements(2, ["ax", "b", "ab", "a"]) == ["ax", "b.", "ba", ".a"]
 }
+
+test "a task whose worker has gone is seated as a new one, even if that worker is back" {
+  var seating = Seating(3)
+  a = TaskId.first()
+  (b, c) = (a.next(), a.next().next())
+  _ = seating.place([a, b, c], 0)
+  seating.forget(a)
+  for workers in [2, 3] { seating.set_workers(workers) }
+  expect seating.place([b, c], 1) == [some(c), some(b), none]
+}
+
+test "an added worker is vacant, even if one with its number had a task" {
+  var seating = Seating(2)
+  a = TaskId.first()
+  (b, c) = (a.next(), a.next().next())
+  _ = seating.place([a, b], 0)
+  for workers in [1, 2] { seating.set_workers(workers) }
+  seating.forget(b)
+  expect seating.place([c], 1) == [none, some(c)]
+}
+
+test "tasks that share a worker both keep it when another is added" {
+  var seating = Seating(1)
+  (a, b) = (TaskId.first(), TaskId.first().next())
+  for slot, id in [a, b] { _ = seating.place([id], slot) }
+  seating.set_workers(2)
+  expect seating.place([a], 2) == [some(a), none]
+  expect seating.place([b], 3) == [some(b), none]
+  expect seating.place([a, b], 4) == [some(b), some(a)]
+}
