@@ -109,12 +109,37 @@ pub fn Shares.reserve(edit self, rate: Rate, now: Size) fails NoRoom {
   }
 
   left = @spare.minus(rate)
+  @check_room(left, now)
+  @spare = left
+}
+
+// Adds workers to every slot from now on, or takes them away if the count is negative.
+pub fn Shares.add_workers(edit self, count: Int, now: Size) fails NoRoom {
+  spec gain = count * ticks_per_slot()
+  claim succeeds == (count >= 0 or (old self).is_first_with_room(now, -gain, now, end_of_time))
+  claim if succeeds {
+    identical(@held_back, old @held_back)
+      and every slot: Int { @unused_at(slot) == (old self).unused_at(slot) + gain }
+  } else {
+    identical(self, old self)
+  }
+
+  claim if fails NoRoom { fits_at } {
+    @is_first_with_room(fits_at else end_of_time, -gain, now, end_of_time)
+      and fits_at != end_of_time
+  }
+
+  left = @spare.plus_workers(count)
+  if count < 0 { @check_room(left, now) }
+  @spare = left
+}
+
+// Fails if leaving just this much spare would overbook a slot, now or later.
+fn Shares.check_room(self, left: Spare, now: Size) fails NoRoom {
   first = @first_slot_with_room(left, now, end_of_time)
   if first > now {
     fail NoRoom { fits_at: if first < end_of_time { first } else { none } }
   }
-
-  @spare = left
 }
 
 // Returns the slot from which a task could have this rate, or none if there isn't one. The change

@@ -30,3 +30,21 @@ test "a raise and a cut in one slot leave no gap between them, whichever is list
   shares.shifts.book(10, from: Rate(high, 10), to: Rate(high - 1, 10))
   expect shares.reserve(Rate(1, 2), now: 0) succeeds
 }
+
+test "an added worker's time is spare in every slot" {
+  var shares = shares_with_dip()
+  shares.add_workers(1, now: 0)
+  expect shares.reserve(Rate(1, 1), now: 0) succeeds
+  expect shares.reserve(Rate(2, 5), now: 0) fails NoRoom { fits_at: some(10) }
+}
+
+test "a worker can only go once no later slot needs it" {
+  var shares = shares_with_dip()
+  shares.add_workers(1, now: 0)
+  shares.reserve(Rate(2, 5), now: 0)
+  expect shares.add_workers(-2, now: 0) fails NoRoom { fits_at: none }
+  expect shares.add_workers(-1, now: 0) fails NoRoom { fits_at: some(10) }
+  shares.settle_due(10)
+  expect shares.add_workers(-1, now: 10) succeeds
+  expect shares.reserve(Rate(1, 1_000), now: 10) fails NoRoom { fits_at: none }
+}

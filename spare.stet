@@ -68,6 +68,17 @@ pub fn Spare.plus_times(self, rate: Rate, times: Integer) -> Spare {
   @add(times.mul_int(rate.slots), rate)
 }
 
+// Adds whole workers, or takes them away if the count is negative. No factor can cancel.
+pub fn Spare.plus_workers(self, count: Int) -> Spare {
+  claim result.ticks() == @ticks() + count * ticks_per_slot()
+
+  Spare {
+    numerator: @numerator.add(@denominator.mul_int(count)),
+    denominator: @denominator,
+    amount: proof_only(Ticks { count: @ticks() + count * ticks_per_slot() }),
+  }
+}
+
 // Adds so many slots in each of the rate's periods. Only a factor that the two denominators share
 // can cancel (Knuth, TAOCP 4.5.1), so this takes time in proportion to the fraction's length.
 fn Spare.add(self, slots: Integer, rate: Rate) -> Spare {

@@ -23,6 +23,11 @@ test "a shortfall is exact too" {
   expect short.plus_times(Rate(1, 6), Integer.from_int(4)).shown() == "1/4"
 }
 
+test "whole workers come and go in lowest terms" {
+  (count, shown) = each((2, "9/4"), (0, "1/4"), (-1, "-3/4"))
+  expect Spare(1).minus(Rate(3, 4)).plus_workers(count).shown() == shown
+}
+
 // Sylvester's sequence: each unit fraction leaves just 1/(the next number - 1).
 test "a gap far too small for a float is still seen" {
   rates = [2, 3, 7, 43, 1807, 3_263_443].map(period => Rate(1, period))
