@@ -33,6 +33,7 @@ fn main() {
 | `step()` | Fills one slot. It returns each worker's task, or none for a worker that's idle. |
 | `change_rate(id, rate)` | Gives a task a new rate, and returns the slot from which that applies. It fails with a `ChangeError`, which is `:no_room` or `:task_gone`, and then changes nothing. |
 | `remove(id)` | Stops a task at once, drops any change that it has waiting, and returns the slot from which its share can be reused. It returns none if the task is already gone. |
+| `set_workers(workers)` | Sets the number of workers at once. If that would overbook any slot, now or later, it fails with `NoRoom` as `add` does, and changes nothing. |
 | `task(id)` | Returns a task's present `rate`, `joined_at` and `runs`, and any waiting `change`, which has a `rate` and a `starts_at`. Its `window` is the one that its next piece will have, even if that comes after the change. |
 | `now()`, `workers()` | Return the slot that the next `step` fills, and the number of workers. |
 

@@ -72,9 +72,8 @@ pub type Scheduler { roster: Roster, shares: Shares, seating: Seating }
   claim if @roster.tasks.is_empty() { @shares.held_back.entries().size == 0 }
   // PD2 can go on meeting every deadline from here.
   claim @books().is_on_track()
-  claim every method {
-    @roster.next_id >= old @roster.next_id and @seating.workers == old @seating.workers
-  }
+  claim every method { @roster.next_id >= old @roster.next_id }
+  claim every method except [set_workers] { @seating.workers == old @seating.workers }
 
 // A slot's booked load, in ticks. It's the rates that the tasks will have then, given the changes
 // that are waiting, and the shares that will still be held back.
@@ -87,6 +86,11 @@ spec fn Scheduler.capacity(self) -> Int { @seating.workers * ticks_per_slot() }
 // Whether one more task, from this slot on, would overbook no slot.
 spec fn Scheduler.has_room_from(self, start: Int, rate: Rate) -> Bool {
   every slot in start..end_of_time { @booked_at(slot) + ticks(rate) <= @capacity() }
+}
+
+// Whether so many workers would be enough for every slot from this one on.
+spec fn Scheduler.fits_workers_from(self, start: Int, workers: Int) -> Bool {
+  every slot in start..end_of_time { @booked_at(slot) <= workers * ticks_per_slot() }
 }
 
 // Whether it would overbook no slot if a task kept its present rate until `start`, and had this one
@@ -285,6 +289,43 @@ pub fn Scheduler.remove(edit self, id: TaskId) -> Int? {
   })
 
   free_at
+}
+
+// Sets the number of workers, from the current slot on. Added workers get the next numbers, and the
+// highest-numbered ones go first. If there would be too few for any slot, nothing changes.
+pub fn Scheduler.set_workers(edit self, workers: Size) fails NoRoom {
+  claim terminates
+  claim out_of_numbers never called
+  claim if succeeds { @workers() == workers }
+  claim if fails or workers == (old self).workers() { identical(self, old self) }
+  claim identical(@roster, old @roster) and identical(@shares.held_back, old @shares.held_back)
+
+  // It's accepted exactly when it overbooks no slot, and a refusal says from which slot it
+  // wouldn't.
+  claim if workers >= (old self).workers() { succeeds }
+  claim succeeds == (old self).fits_workers_from(@now(), workers)
+  claim if fails NoRoom { fits_at } {
+    every slot in @now()..end_of_time {
+      @fits_workers_from(slot, workers) == (fits_at is some(first) and slot >= first)
+    }
+  }
+
+  claim if fails NoRoom { fits_at: some(first) } { @now() < first < end_of_time }
+
+  // No task is taken off a worker that remains. One whose worker has gone has none, and an added
+  // worker is nobody's.
+  claim every id: TaskId {
+    if (old @seating.seats).get(id) is some(seat) and seat.worker < @workers() {
+      @seating.seats.get(id) == seat
+    } else {
+      not @seating.seats.has(id)
+    }
+  }
+
+  if workers == @workers() { return }
+
+  @shares.add_workers(workers - @workers(), @roster.now)
+  @seating.set_workers(workers)
 }
 
 // Fills the current slot and moves on to the next. The result has an item for each worker, which is
