@@ -21,6 +21,8 @@ data Job {
   free_at: Int? = none,
 }
 
+data Seat { worker: Int, slot: Int }
+
 // Returns the job as it will be at this time, if it doesn't run until then.
 fn Job.at(self, time: Int) -> Job {
   change = @change else return self
@@ -102,7 +104,7 @@ fn Job.may_leave_at(self, time: Int) -> Bool {
 }
 
 // `jobs` has every task that ever joined, in order.
-type Model { workers: Int, now: Int = 0, jobs: List<Job> = [] }
+type Model { workers: Int, now: Int = 0, jobs: List<Job> = [], seats: Map<TaskId, Seat> = Map() }
 
 fn Model.has_room(self, slots: Int, period: Int, time: Int) -> Bool {
   var numerator = Integer.from_int(slots), denominator = Integer.from_int(period)
@@ -154,23 +156,58 @@ fn Model.remove(edit self, index: Int) -> Int {
   time = @now + first_time(wait => @jobs[index].may_leave_at(@now + wait))
   @jobs[index].free_at = time
   @jobs[index].change = none
+  _ = @seats.swap_remove(@jobs[index].id)
   if @jobs.any(job => job.free_at is none) { return time }
 
   for edit job in @jobs { job.free_at = @now }
   @now
 }
 
-fn Model.step(edit self) -> Set<TaskId> {
+// Returns the slot from which so many workers would be enough. If that's now, they're set.
+fn Model.set_workers(edit self, workers: Int) -> Int? {
+  fits_at = Model { ..self, workers }.fits_at(0, 1)
+  if fits_at == @now {
+    @workers = workers
+    @seats = @seats.filter((_, seat) => seat.worker < workers)
+  }
+
+  fits_at
+}
+
+// Tasks go back to their workers, the most recent first. The rest are seated in order of urgency.
+fn Model.place(edit self, picks: [TaskId]) -> List<TaskId?> {
+  var placed = List<TaskId?>.filled(@workers, none)
+  for entry in @seats.entry_list().sorted_by(entry => -entry.value.slot) {
+    worker = entry.value.worker
+    if picks.has(entry.key) and placed[worker] is none { placed[worker] = entry.key }
+  }
+
+  for id in picks {
+    if placed.has(some(id)) { continue }
+    free = List.filled_by(@workers, worker => worker).filter(worker => placed[worker] is none)
+    vacant = free.filter(worker => @seats.all((_, seat) => seat.worker != worker))
+    placed[vacant.first() else free[0]] = id
+  }
+
+  for worker, occupant in placed {
+    if occupant is some(id) { @seats[id] = Seat { worker, slot: @now } }
+  }
+
+  placed
+}
+
+fn Model.step(edit self) -> List<TaskId?> {
   ready = @jobs.filter(job => job.free_at is none and job.release(job.runs + 1) <= @now)
   queue = ready.map(job => (job.priority(), job.id)).sorted_by(entry => entry.0)
-  picks = Set.of(queue.first_items(@workers).map(entry => entry.1))
+  picks = queue.first_items(@workers).map(entry => entry.1)
+  placed = @place(picks)
   for edit job in @jobs {
     if picks.has(job.id) { job.runs += 1 }
     job = job.at(@now + 1)
   }
 
   @now += 1
-  picks
+  placed
 }
 
 fn add_to_both(edit watch: Watch, edit model: Model, slots: Int, period: Int) {
@@ -208,6 +245,17 @@ fn change_in_both(edit watch: Watch, edit model: Model, pick: Int, slots: Int, p
   compare_tasks(watch, model)
 }
 
+fn set_workers_in_both(edit watch: Watch, edit model: Model, workers: Size) {
+  expected = model.set_workers(workers)
+  if expected == model.now {
+    expect watch.set_workers(workers) succeeds
+  } else {
+    expect watch.set_workers(workers) fails NoRoom { fits_at } and fits_at == expected
+  }
+
+  compare_tasks(watch, model)
+}
+
 fn compare_tasks(watch: Watch, model: Model) {
   for job in model.jobs {
     if job.free_at is not none { continue }
@@ -218,14 +266,12 @@ fn compare_tasks(watch: Watch, model: Model) {
 }
 
 fn run_both(edit watch: Watch, edit model: Model, slots: Int) {
-  for _ in 0..slots {
-    expect Set.of(watch.step().filter_map(id => id)) == model.step()
-  }
-
+  for _ in 0..slots { expect watch.step() == model.step() }
   compare_tasks(watch, model)
 }
 
 type Small = Int where 1 <= it <= 10
+type Pool = Int where 0 <= it <= 5
 
 type Action =
   | add(Small, Small)
@@ -234,6 +280,7 @@ type Action =
   | remove(u8)
   | remove_all
   | run(Small)
+  | set_workers(Pool)
 
 type Workers = Int where 1 <= it <= 4
 
@@ -251,6 +298,7 @@ test "the scheduler agrees with a plain one" (workers: Workers, actions: List<Ac
         remove_from_both(edit watch, edit model, pick)
       }
       :run(slots) => run_both(edit watch, edit model, slots)
+      :set_workers(count) => set_workers_in_both(edit watch, edit model, count)
     }
   }
 }
@@ -274,6 +322,25 @@ test "and when most tasks have a change waiting, and others rely on it" (seed: u
       4..=6 => run_both(edit watch, edit model, 1)
       7 => change_in_both(edit watch, edit model, job.id.number, job.slots, job.period)
       else => change_in_both(edit watch, edit model, job.id.number, slots, period)
+    }
+  }
+}
+
+test "and when workers come and go while shares are held back and changes wait" (seed: u64) {
+  set_time_limit(120s)
+  var rng = random.new(seed)
+  var watch = Watch(0), model = Model { workers: 0 }
+  for _ in 0..150 {
+    period = rng.between(1, 12)
+    slots = rng.between(1, period)
+    pick = rng.choice(model.jobs.filter(job => job.free_at is none))?.id.number else 0
+    match rng.below(16) {
+      0..=1 => remove_from_both(edit watch, edit model, pick)
+      2..=5 => add_to_both(edit watch, edit model, slots, period)
+      6..=8 => run_both(edit watch, edit model, 1)
+      9..=10 => change_in_both(edit watch, edit model, pick, slots, period)
+      11..=13 => set_workers_in_both(edit watch, edit model, max(0, model.workers - 1))
+      else => set_workers_in_both(edit watch, edit model, rng.below(7))
     }
   }
 }
@@ -313,5 +380,10 @@ test "and on long periods, up to 32 workers and a late start" (seed: u64) {
     }
 
     for _ in 0..2 { remove_from_both(edit watch, edit model, rng.below(1_000)) }
+  }
+
+  for count in reverse 0..workers + 2 {
+    set_workers_in_both(edit watch, edit model, count)
+    run_both(edit watch, edit model, 1)
   }
 }

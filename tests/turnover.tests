@@ -89,3 +89,25 @@ test "nor does changing rates as fast as the scheduler allows" (seed: u64) {
     }
   }
 }
+
+test "nor does giving up each worker as soon as the scheduler allows" (seed: u64) {
+  set_time_limit(120s)
+  var rng = random.new(seed)
+  var watch = Watch(0)
+  period = 2 + rng.below(23)
+  for slot in 0..60 {
+    if slot % 10 == 0 { watch.set_workers(16) }
+    for slots in [1 + rng.below(period), 1] { _ = fill_with(edit watch, Rate(slots, period)) }
+    for id in watch.step().filter_map(id => id) {
+      match rng.below(4) {
+        0 => _ = watch.remove(id)
+        1 => _ = watch.change_rate(id, Rate(1 + rng.below(period), period)) catch :no_room {}
+        else => {}
+      }
+    }
+
+    for workers in reverse 0..watch.scheduler.workers() {
+      watch.set_workers(workers) catch _ { break }
+    }
+  }
+}

@@ -54,6 +54,17 @@ pub fn Watch.remove(edit self, id: TaskId) -> Int {
   @scheduler.remove(id) else panic("the task was there")
 }
 
+pub fn Watch.set_workers(edit self, workers: Size) {
+  @scheduler.set_workers(workers)
+  expect @scheduler.workers() == workers
+  @previous.truncate(workers)
+  for _, edit task in @tasks {
+    if task.worker is some(own) and own >= workers { task.worker = none }
+  }
+
+  @check_promises()
+}
+
 pub fn Watch.run(edit self, slots: Int) {
   for _ in 0..slots { _ = @step() }
 }
