@@ -8,6 +8,14 @@ fn timed(title: Str, count: Int, work: fn()) {
   Console.print("  {title}: {(Clock.monotonic() - start).micros() * 1000 / count} ns each")
 }
 
+fn check_shares(scheduler: Scheduler, ids: [TaskId], rates: [Rate], slots: Int) {
+  for i, id in ids {
+    runs = scheduler.task(id)?.runs else panic("a task has gone")
+    lag = i128(slots) * rates[i].slots - i128(runs) * rates[i].period
+    if not -rates[i].period < lag < rates[i].period { panic("{id} has drifted") }
+  }
+}
+
 fn exercise(workers: Size, rates: [Rate], slots: Int) {
   Console.print("{rates.size} tasks on {workers} workers")
   var scheduler = Scheduler(workers), ids = List<TaskId>()
@@ -21,12 +29,7 @@ fn exercise(workers: Size, rates: [Rate], slots: Int) {
     for _ in 0..slots { _ = scheduler.step() }
   })
 
-  for i, id in ids {
-    runs = scheduler.task(id)?.runs else panic("a task has gone")
-    lag = i128(slots) * rates[i].slots - i128(runs) * rates[i].period
-    if not -rates[i].period < lag < rates[i].period { panic("{id} has drifted") }
-  }
-
+  check_shares(scheduler, ids, rates, slots)
   timed("remove", ids.size, () => {
     for id in ids { _ = scheduler.remove(id) }
   })
@@ -84,6 +87,26 @@ fn trade(pairs: Int, waves: Int) {
   }
 }
 
+// Goes back and forth between the workers that the rates fill, and twice as many.
+fn resize(workers: Size, rates: [Rate], rounds: Int, slots_each: Int) {
+  Console.print("{rates.size} tasks on {workers} to {2 * workers} workers")
+  var scheduler = Scheduler(workers)
+  ids = rates.map(rate => scheduler.add(rate) catch _ { panic("the rates fit") })
+  for _ in 0..rounds {
+    for count in [2 * workers, workers] {
+      timed("set {count} workers", 1, () => {
+        scheduler.set_workers(count) catch _ { panic("the rates fit") }
+      })
+
+      for _ in 0..slots_each {
+        if scheduler.step().size != count { panic("a step has an item for each worker") }
+      }
+    }
+  }
+
+  check_shares(scheduler, ids, rates, 2 * rounds * slots_each)
+}
+
 fn main() {
   exercise(4, full_set(4, sevens: 3), slots: 1_000_000)
   exercise(8, full_set(8, sevens: 15_000), slots: 500_000)
@@ -97,4 +120,5 @@ fn main() {
   exercise(9, unrelated, slots: 100_000)
   trade(pairs: 50_000, waves: 1)
   trade(pairs: 1_000, waves: 1_000)
+  resize(8, full_set(8, sevens: 15_000), rounds: 3, slots_each: 20_000)
 }
