@@ -81,6 +81,41 @@ begun a period keeps that rate for the rest of those 1,000 slots. A raise may wa
   if another task has been promised the room.
 - Calls about other tasks never move a waiting change, even if they make room sooner. Asking again may.
 
+## Changing the number of workers
+`set_workers` takes any number that a new scheduler would, including zero. It applies at once: the next
+`step` has that many items, and new tasks and changes of rate are judged against it. The count of slots
+goes on, and every task keeps its id, its place in ties and all that `task(id)` shows.
+
+```stet
+import you/pfair { Rate, Scheduler }
+
+fn main() {
+  var scheduler = Scheduler(workers: 1)
+  _ = scheduler.add(Rate(3, 4))
+  scheduler.set_workers(2)
+  burst = scheduler.add(Rate(3, 4))
+  _ = scheduler.step()
+
+  _ = scheduler.remove(burst)
+  scheduler.set_workers(1) catch refusal {
+    if refusal.fits_at is some(slot) { Console.print("ask again at slot {slot}") }  // It's 4.
+  }
+}
+```
+
+- Added workers get the next numbers. When the number is lowered, the highest-numbered ones go, and the
+  others keep their numbers and their tasks.
+- A task whose worker has gone has none, even if one with that number is added again. When it next runs,
+  it's given one as a new task is.
+- Adding workers is never refused. It doesn't spread out tasks that share a worker, or bring a waiting
+  change forward.
+
+**Only stop a worker once the call has succeeded.** A lower number can be refused even though the
+present rates fit it, since it also has to cover the shares that are held back and the raises that are
+waiting. The refusal's `fits_at` is the slot from which it would do, or none if a task has to be removed
+or slowed first. Nothing is booked for that slot, so ask again then. The refusal prints the same words as
+a new task's.
+
 ## How it works
 A task's work is cut into pieces of one slot. Each has a window, from the first slot in which running
 it wouldn't put the task a whole slot ahead, to the deadline at which it would be a whole slot behind.
@@ -118,12 +153,22 @@ While many changes wait:
 - Long, unrelated periods slow these too. With 5,000 changes from periods of 18 digits, a call that
   didn't go through them took up to 1.3 ms, and one that did took 0.5 s.
 
+`set_workers` does no work if the number is the same. Otherwise:
+- Raising it doesn't go through the tasks, changes or shares. Adding 8 workers to 105,000 tasks took
+  2 µs, and adding a million took 8 ms. A worker takes 8 bytes, which are kept for reuse when it goes.
+- Lowering it goes through every task that has run, which took 0.8 ms for 105,000. So let several
+  workers go in one call.
+- A lower number is first judged as a new task is, and at the same cost, whether or not it's accepted.
+  When room was tight, that took 57 ms for 100,000 waiting changes, 30 ms for as many shares that were
+  held back, and 3.3 s for 20,000 shares with periods of 18 digits.
+
 ## How sure you can be
 **Proved,** for any rates, any number of workers, and any series of calls:
 - No task is ever a whole slot behind its exact share, or a whole slot ahead, whichever other tasks
-  come and go, and however often rates change. That share is the sum of the rates that it had in each
-  slot since it joined. The runs that are counted are just the ones that `step` returned. This includes
-  a proof that PD2 is optimal and that departures and changes are safe, which optimality.stet explains.
+  come and go, and however often rates or the number of workers change. That share is the sum of the
+  rates that it had in each slot since it joined. The runs that are counted are just the ones that `step`
+  returned. This includes a proof that PD2 is optimal and that departures and changes are safe, which
+  optimality.stet explains.
 - No task runs on two workers in one slot.
 - No slot is overbooked: the rates that the tasks will have in it, and the shares that will still be
   held back, add up to no more than the workers. A task is accepted exactly when that stays true. A
@@ -133,20 +178,25 @@ While many changes wait:
 - An accepted change takes effect at just the slot that was returned, unless it's replaced or cancelled,
   or its task is removed. The task keeps its id, worker, `joined_at` and `runs`, and its windows from
   then on are those of a task that joined at that slot.
+- A number of workers is accepted exactly when it overbooks no slot, and a refusal's `fits_at` is the
+  first slot from which it wouldn't. The call changes no task's progress, window or waiting change, and
+  no share that's held back. Asking for the present number changes nothing.
+- A step has an item for each present worker and no others, so it gives no task to one that has gone.
+  `set_workers` takes no task off a worker that remains, and leaves one whose worker has gone with none.
 - While any task remains, a departing task's share is held back until just the slot that's described
   above, which is the one that `remove` returns. By then the share has paid for all the task's runs.
 - Removing the last task returns the current slot. A scheduler with no tasks holds no share back, so
   it accepts any set of rates that fits its workers, and no more, whatever ran on it before.
 - Releases, deadlines, overlaps and group deadlines are the ones described above. A released task
   sits out only if every worker has a task that PD2 ranks higher, or ranks the same and joined first.
-- A task that runs in two slots in a row stays on its worker. After a pause it goes back to that
-  worker, unless the worker goes to a task that ran there more recently.
+- While its worker remains, a task that runs in two slots in a row stays on it. After a pause it goes
+  back to that worker, unless the worker is given to a task that ran there more recently.
 - A new or displaced task gets a worker that's no other task's, if one is left. So if there have never
-  been more tasks than workers, no task ever moves.
-- A refused `add` or `change_rate` changes nothing. Adding, changing or removing a task doesn't change
-  another's progress or waiting change, and no id is given out twice.
-- `add`, `change_rate`, `remove` and `step` always end. The package's own code can only panic in one
-  place, and only once 2^56 slots or ids have been used.
+  been more tasks than workers, a task only moves when its worker has gone.
+- A refused `add`, `change_rate` or `set_workers` changes nothing. Adding, changing or removing a task
+  doesn't change another's progress or waiting change, and no id is given out twice.
+- `add`, `change_rate`, `remove`, `set_workers` and `step` always end. The package's own code can only
+  panic in one place, and only once 2^56 slots or ids have been used.
 
 **Where the proofs stop:** they don't cover running out of memory or stack, or a panic inside Stet's
 maps and big integers, such as at a map's limit of 2^32 - 1 tasks. `stet add` counts two calls of
@@ -162,5 +212,5 @@ the same answers as a new one. Speed is only measured.
 
 The tests also run every set that fills 1 to 3 workers with a common period of up to 9, random full
 sets, and sets that miss a deadline without a tie-breaker or with a share that's freed too soon.
-They compare picks, windows, refusals, and the slots of departures and changes with a slow model, on
-periods of up to 10^18 and up to 32 workers.
+They compare each worker's task, windows, refusals, and the slots of departures and changes with a slow
+model, on periods of up to 10^18 and up to 32 workers, and while workers come and go.

@@ -10,6 +10,9 @@
 //
 // A task that joins, leaves or changes its rate never adds to a total. And if more tasks were due
 // in a slot than there are workers, the total for just their pieces would be above nothing.
+//
+// The totals don't depend on the number of workers, so that can change between any two slots, as
+// long as the rates and the shares that are held back still fit.
 
 import ./backlog {
   Cutoff, backlog, backlog_clears, backlog_follows_runs, changes_without_backlog,
