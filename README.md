@@ -120,9 +120,9 @@ a new task's.
 A task's work is cut into pieces of one slot. Each has a window, from the first slot in which running
 it wouldn't put the task a whole slot ahead, to the deadline at which it would be a whole slot behind.
 The PD2 rule runs the released pieces with the earliest deadlines. On a tie it prefers a window that
-overlaps the next one, and then the later *group deadline*, which is how far a delay would ripple
-through a task whose rate is 1/2 or more: if it ran the piece in its last slot, and then ran in every
-slot, that's when it would first no longer be behind.
+overlaps the next one. If both do, it prefers the later *group deadline*, which is how far a delay would
+ripple through a task whose rate is 1/2 or more: if it ran the piece in its last slot, and then ran in
+every slot, that's when it would first no longer be behind.
 
 A departing task may have run early, at the others' expense, so its share is held back while any task
 remains, even one that has never run. At a rate of 1/2 or more, that's until the group deadline of the
@@ -172,19 +172,20 @@ While many changes wait:
 - No task runs on two workers in one slot.
 - No slot is overbooked: the rates that the tasks will have in it, and the shares that will still be
   held back, add up to no more than the workers. A task is accepted exactly when that stays true. A
-  refusal's `fits_at` is the first slot from which it would, if only steps followed.
-- A change is given its task's first period end that overbooks no slot, and a cancellation the current
-  slot. Either is refused just when it can't avoid overbooking one, or its task is gone, and says which.
+  refusal's `fits_at` is the first slot from which the task would fit, if only steps followed.
+- A change of rate is given its task's first period end that overbooks no slot. A cancellation applies
+  at once. Either is refused only if it would have to overbook a slot, or its task is gone, and the error
+  says which.
 - An accepted change takes effect at just the slot that was returned, unless it's replaced or cancelled,
   or its task is removed. The task keeps its id, worker, `joined_at` and `runs`, and its windows from
   then on are those of a task that joined at that slot.
-- A number of workers is accepted exactly when it overbooks no slot, and a refusal's `fits_at` is the
-  first slot from which it wouldn't. The call changes no task's progress, window or waiting change, and
-  no share that's held back. Asking for the present number changes nothing.
+- `set_workers` accepts a number exactly when it overbooks no slot, and a refusal's `fits_at` is the first
+  slot from which that many would be enough. The call changes no task's progress, window or waiting
+  change, and no share that's held back. Asking for the present number changes nothing.
 - A step has an item for each present worker and no others, so it gives no task to one that has gone.
   `set_workers` takes no task off a worker that remains, and leaves one whose worker has gone with none.
 - While any task remains, a departing task's share is held back until just the slot that's described
-  above, which is the one that `remove` returns. By then the share has paid for all the task's runs.
+  above, which is the one that `remove` returns. By then the task is no longer ahead of its share.
 - Removing the last task returns the current slot. A scheduler with no tasks holds no share back, so
   it accepts any set of rates that fits its workers, and no more, whatever ran on it before.
 - Releases, deadlines, overlaps and group deadlines are the ones described above. A released task
@@ -199,9 +200,11 @@ While many changes wait:
   panic in one place, and only once 2^56 slots or ids have been used.
 
 **Where the proofs stop:** they don't cover running out of memory or stack, or a panic inside Stet's
-maps and big integers, such as at a map's limit of 2^32 - 1 tasks. `stet add` counts two calls of
-`panic`, of which only that one is in this package's source. It also counts two loops that may not end,
-since it doesn't read the proof that every call does.
+maps and big integers, such as at a map's limit of 2^32 - 1 tasks. A negative number of workers isn't
+refused: it panics in the code that passes it.
+
+`stet add` reports two calls of `panic`. One is for the limit of 2^56, and the other isn't in this
+package's source. It also reports two loops that may not end, since it doesn't read the proof that they do.
 
 **Checked on every step too:** that no task has fallen a whole slot behind. It's proved that this
 check never fails.
