@@ -140,3 +140,18 @@ test "an emptied scheduler has the room of its present workers" {
   for _ in 0..workers { expect scheduler.add(Rate(1, 1)) succeeds }
   expect scheduler.add(Rate(1, 1_000)) fails NoRoom { fits_at: none }
 }
+
+test "a refusal doesn't speak of a rate, or say that a task has to be removed" {
+  var scheduler = Scheduler(2)
+  _ = scheduler.add(Rate(2, 3))
+  b = scheduler.add(Rate(2, 3))
+  _ = scheduler.step()
+  expect_refusals(edit scheduler, "there would be too few workers, and waiting won't help")
+  expect scheduler.change_rate(b, Rate(1, 3)) == 3
+  expect_refusals(edit scheduler, "there would be too few workers until slot 3")
+}
+
+fn expect_refusals(edit scheduler: Scheduler, words: Str) {
+  expect scheduler.set_workers(1) fails NoRoom(refusal) and "{refusal}" == words
+  expect scheduler.add(Rate(3, 4)) fails NoRoom(refusal) and "{refusal}" == words
+}
