@@ -210,10 +210,17 @@ fn Model.step(edit self) -> List<TaskId?> {
   placed
 }
 
+// All that's known of any refusal is whether waiting would help, so that's all that it may say.
+fn advice(fits_at: Int?) -> Text {
+  slot = fits_at else return "there would be too few workers, and waiting won't help"
+  "there would be too few workers until slot {slot}"
+}
+
 fn add_to_both(edit watch: Watch, edit model: Model, slots: Int, period: Int) {
   expected = model.fits_at(slots, period)
   id = watch.add(Rate(slots, period)) catch NoRoom(refusal) {
     expect refusal.fits_at == expected and expected != model.now
+    expect "{refusal}" == advice(expected)
     return
   }
 
@@ -250,7 +257,9 @@ fn set_workers_in_both(edit watch: Watch, edit model: Model, workers: Size) {
   if expected == model.now {
     expect watch.set_workers(workers) succeeds
   } else {
-    expect watch.set_workers(workers) fails NoRoom { fits_at } and fits_at == expected
+    expect watch.set_workers(workers) fails NoRoom(refusal)
+      and refusal.fits_at == expected
+      and "{refusal}" == advice(expected)
   }
 
   compare_tasks(watch, model)
