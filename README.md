@@ -29,13 +29,16 @@ fn main() {
 |-|-|
 | `Rate(slots, period)` | Makes a rate. It fails with a `RateError` unless 1 ≤ slots ≤ period ≤ 10^18. |
 | `Scheduler(workers)` | Makes a scheduler with no tasks, at slot 0. |
-| `add(rate)` | Starts a task now, and returns its `TaskId`. If the rate would overbook any slot, now or later, it fails with `NoRoom`, whose `fits_at` is the slot from which it would fit, or none if a task has to be removed or slowed first. That room isn't reserved for it. |
+| `add(rate)` | Starts a task now, and returns its `TaskId`. If the rate would overbook any slot, now or later, it fails with `NoRoom`, whose `fits_at` is the slot from which it would fit, or none if waiting won't help. That room isn't reserved for it. |
 | `step()` | Fills one slot. It returns each worker's task, or none for a worker that's idle. |
 | `change_rate(id, rate)` | Gives a task a new rate, and returns the slot from which that applies. It fails with a `ChangeError`, which is `:no_room` or `:task_gone`, and then changes nothing. |
 | `remove(id)` | Stops a task at once, drops any change that it has waiting, and returns the slot from which its share can be reused. It returns none if the task is already gone. |
 | `set_workers(workers)` | Sets the number of workers at once. If that would overbook any slot, now or later, it fails with `NoRoom` as `add` does, and changes nothing. |
 | `task(id)` | Returns a task's present `rate`, `joined_at` and `runs`, and any waiting `change`, which has a `rate` and a `starts_at`. Its `window` is the one that its next piece will have, even if that comes after the change. |
 | `now()`, `workers()` | Return the slot that the next `step` fills, and the number of workers. |
+
+A `NoRoom` prints as "there would be too few workers until slot N", or if it has no `fits_at`, as "there
+would be too few workers, and waiting won't help".
 
 The package runs nothing itself and reads no clock, so a slot is as long as you like.
 demo/main.stet shows a task that waits for a departing one's share.
@@ -112,9 +115,8 @@ fn main() {
 
 **Only stop a worker once the call has succeeded.** A lower number can be refused even though the
 present rates fit it, since it also has to cover the shares that are held back and the raises that are
-waiting. The refusal's `fits_at` is the slot from which it would do, or none if a task has to be removed
-or slowed first. Nothing is booked for that slot, so ask again then. The refusal prints the same words as
-a new task's.
+waiting. The refusal's `fits_at` is the slot from which it would do, or none if waiting won't help.
+Nothing is booked for that slot, so ask again then.
 
 ## How it works
 A task's work is cut into pieces of one slot. Each has a window, from the first slot in which running

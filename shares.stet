@@ -11,15 +11,16 @@ import ./task { RateChange, Task, TaskId, booked_rate, period_ends_are_apart }
 import ./ticks { rates_compare_in_ticks, ticks, ticks_per_slot }
 import ./window { max_freed_at, max_start }
 
-// `fits_at` is the first slot at which the rate would fit if only steps followed. It's none if
-// there won't be room even once every share is freed and every waiting change is made.
+// Why a new task or a number of workers was refused. `fits_at` is the first slot at which it would
+// fit if only steps followed. It's none if there won't be room even once every share is freed and
+// every waiting change is made.
 pub data NoRoom { fits_at: Int? }
 
 pub NoRoom is Shown {
   fn text(self) -> Text {
     match @fits_at {
-      some(slot) => "the workers have no room for that rate until slot {slot}"
-      none => "the workers have no room for that rate unless a task is removed"
+      some(slot) => "there would be too few workers until slot {slot}"
+      none => "there would be too few workers, and waiting won't help"
     }
   }
 }

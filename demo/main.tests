@@ -14,7 +14,7 @@ test "index waits for the share that video leaves" {
     slot 06  backup  sensor
     slot 07  video   sensor
     video leaves, and its share is held back until slot 11
-    index has to wait: the workers have no room for that rate until slot 11
+    index has to wait: there would be too few workers until slot 11
     slot 08  audio   sensor
     slot 09  audio   backup
     slot 10  sensor  backup
