@@ -2,6 +2,7 @@
 // each of its steps within half a second.
 
 import pfair { NoRoom, Rate, Scheduler, TaskId }
+import random
 
 // A scheduler that ends the program as soon as it's late, or gives a wrong answer.
 type Timed { scheduler: Scheduler, started: MonotonicTime }
@@ -22,9 +23,10 @@ fn Timed.refuse(edit self, rate: Rate, fits_at: Int?) {
   panic("a task that doesn't fit was accepted")
 }
 
-fn Timed.change(edit self, id: TaskId, rate: Rate, starts_at: Int) {
+// Takes any slot, unless one is given.
+fn Timed.change(edit self, id: TaskId, rate: Rate, starts_at: Int? = none) {
   slot = @scheduler.change_rate(id, rate) catch _ { panic("a change that fits was refused") }
-  @check(slot == starts_at)
+  @check(slot == (starts_at else slot))
 }
 
 fn Timed.remove(edit self, id: TaskId, free_at: Int) { @check(@scheduler.remove(id) == free_at) }
@@ -112,6 +114,118 @@ fn free_many_at_once(edit timed: Timed) {
   timed.refuse(Rate(1, least), fits_at: none)
 }
 
+data Member { id: TaskId, rate: Rate }
+
+// Draws 50,000 tasks that take about half a worker, and has one join and run in each slot.
+fn draw_tasks(edit timed: Timed, edit rng: random.Rng, periods: [Int]) -> List<Member> {
+  List.filled_by(50_000, i => {
+    period = periods[i % periods.size]
+    rate = Rate(rng.between(1, 7) * (period / 400_000), period)
+    id = timed.add(rate)
+    timed.run(1)
+    Member { id, rate }
+  })
+}
+
+// Each is a multiple of their number, so that its tasks can have an equal part of a worker.
+fn draw_periods(edit rng: random.Rng, count: Size) -> List<Int> {
+  List.filled_by(count, _ => count * rng.between(400_000, 1_000_000))
+}
+
+// Adds a task for each period, so that the drawn tasks and these fill just one worker.
+fn fill_up(edit timed: Timed, periods: [Int], members: [Member]) -> List<TaskId> {
+  var left = periods.map(period => period / periods.size)
+  for i, member in members {
+    group = i % periods.size
+    left[group] -= member.rate.slots * (periods[group] / member.rate.period)
+  }
+
+  List.filled_by(periods.size, group => timed.add(Rate(left[group], periods[group])))
+}
+
+// When the raises are asked for. All but the last come after every cut.
+type Order = forward | backward | shuffled | after_each_cut
+
+// Pairs of tasks swap rates. On a full worker, a raise after each cut takes all the room there is.
+fn swap_rates(edit timed: Timed, period_count: Size, is_full: Bool, order: Order) {
+  var rng = random.new(u64(period_count))
+  periods = draw_periods(edit rng, period_count)
+  members = draw_tasks(edit timed, edit rng, periods)
+  if is_full { _ = fill_up(edit timed, periods, members) }
+
+  var raises = List<Member>()
+  for pair in members.chunks(2) {
+    (a, b) = (pair[0].rate, pair[1].rate)
+    is_first_lower = i128(a.slots) * b.period < i128(b.slots) * a.period
+    (taker, giver) = if is_first_lower { (pair[0], pair[1]) } else { (pair[1], pair[0]) }
+    timed.change(giver.id, taker.rate)
+    if order is :after_each_cut {
+      timed.change(taker.id, giver.rate)
+    } else {
+      raises.push(Member { id: taker.id, rate: giver.rate })
+    }
+  }
+
+  if order is :backward { raises.reverse() }
+  if order is :shuffled { rng.shuffle(edit raises) }
+  for raise in raises { timed.change(raise.id, raise.rate) }
+  if is_full { timed.refuse(Rate(1, least), fits_at: none) }
+}
+
+// A full worker's tasks leave, and its room is asked for again and again while it's held back.
+fn ask_for_held_room(edit timed: Timed, period_count: Size) {
+  var rng = random.new(u64(period_count))
+  _ = timed.add(Rate(1, 1))
+  periods = draw_periods(edit rng, period_count)
+  members = draw_tasks(edit timed, edit rng, periods)
+  ids = members.map(member => member.id) + fill_up(edit timed, periods, members)
+  free_at = ids.filter_map(id => timed.scheduler.remove(id)).max()
+  for _ in 0..25_000 {
+    timed.refuse(Rate(1, 1), fits_at: free_at)
+    timed.scheduler.set_workers(1) catch NoRoom(refusal) { timed.check(refusal.fits_at == free_at) }
+    timed.check(timed.scheduler.workers() == 2)
+  }
+}
+
+// 100,000 tasks with different periods are cut, raised or removed, all for the same slot.
+fn settle_many_at_once(edit timed: Timed) {
+  var rng = random.new(1), ids = List<TaskId>()
+  for i in 0..100_000 {
+    ids.push(timed.add(Rate(1, 200_000 - i)))
+    timed.run(1)
+  }
+
+  for i, id in ids {
+    match rng.below(3) {
+      0 => timed.remove(id, free_at: 200_000)
+      1 => timed.change(id, Rate(1, 400_000 + i), starts_at: 200_000)
+      else => timed.change(id, Rate(1, 100_000 - i / 2), starts_at: 200_000)
+    }
+  }
+
+  timed.run(100_001)
+}
+
+fn run_drawn_sets() {
+  // Only a worker that's exactly full is let off for having thousands of periods.
+  for (count, is_full) in [(1, true), (30, true), (300, true), (25_000, false)] {
+    for order in Order.all {
+      room = if is_full { "full" } else { "half full" }
+      timed("swaps among {count} periods, {room}, {order.name}", 1, (edit timed) => {
+        swap_rates(edit timed, count, is_full, order)
+      })
+    }
+  }
+
+  for count in [1, 30, 300] {
+    timed("refusals with {count} periods held back", 2, (edit timed) => {
+      ask_for_held_room(edit timed, count)
+    })
+  }
+
+  timed("a step that settles 100,000 changes and shares", 2, settle_many_at_once)
+}
+
 fn main() {
   timed("adds while a raise waits, after a batch of 5,000 periods", 1, (edit timed) => {
     add_while_raise_waits(edit timed, 10_000, List.filled_by(5_000, i => 5_000 + i))
@@ -129,4 +243,5 @@ fn main() {
   })
 
   timed("a step that frees 100,000 shares", 2, free_many_at_once)
+  run_drawn_sets()
 }
