@@ -44,11 +44,11 @@ pub spec fn Books.shares_backlog(self, cutoff: Cutoff) -> Int {
 }
 
 pub spec fn task_ticks(task: Task, now: Int, cutoff: Cutoff) -> Int {
-  backlog(task, now, cutoff) * tick_size(task.rate)
+  backlog(task, now, cutoff) * tick_size(task.rate.period)
 }
 
 pub spec fn held_ticks(entry: Held, now: Int, cutoff: Cutoff) -> Int {
-  held_backlog(entry.value, entry.key.0, now, cutoff) * tick_size(entry.value)
+  held_backlog(entry.value, entry.key.0, now, cutoff) * tick_size(entry.value.period)
 }
 
 pub spec fn Books.is_sound(self) -> Bool {

@@ -4,6 +4,8 @@
 // room for that.
 pub const max_period = 1_000_000_000_000_000_000
 
+pub type Period = Int where 1 <= it <= max_period
+
 // So many slots in every period. It's kept in lowest terms, so that 2/4 == 1/2.
 pub type Rate { pub readonly slots: Int, pub readonly period: Int }
   where 1 <= slots <= period <= max_period

@@ -6,9 +6,7 @@ part proofs/spare
 
 import big { Integer }
 import ./rate { Rate }
-import ./ticks { compares_in_ticks, tick_size, ticks, ticks_per_slot }
-
-spec data Ticks { count: Int }
+import ./ticks { Ticks, compares_in_ticks, tick_size, ticks, ticks_per_slot }
 
 // A number of workers, which is negative if a rate that's being tried doesn't fit. It's kept in
 // lowest terms, so tasks that have left don't make it longer.
@@ -82,14 +80,14 @@ pub fn Spare.plus_workers(self, count: Int) -> Spare {
 // Adds so many slots in each of the rate's periods. Only a factor that the two denominators share
 // can cancel (Knuth, TAOCP 4.5.1), so this takes time in proportion to the fraction's length.
 fn Spare.add(self, slots: Integer, rate: Rate) -> Spare {
-  claim result.ticks() == @ticks() + slots.value() * tick_size(rate)
+  claim result.ticks() == @ticks() + slots.value() * tick_size(rate.period)
 
   (own_part, period_part, shared) = cancel(@denominator, rate.period)
   total = @numerator.mul_int(period_part).add(own_part.mul(slots))
   spec unreduced = @numerator.value() * rate.period + slots.value() * @denominator.value()
   (numerator, shared_part, _) = cancel(total, shared)
   denominator = own_part.mul_int(period_part * shared_part)
-  spec count = @ticks() + slots.value() * tick_size(rate)
+  spec count = @ticks() + slots.value() * tick_size(rate.period)
   proof cross_multiplies(
     numerator.value(),
     denominator.value(),

@@ -1,4 +1,4 @@
-import ./rate { max_period }
+import ./rate { Period, max_period }
 
 fn Spare.shown(self) -> Text { "{@numerator}/{@denominator}" }
 
@@ -36,8 +36,6 @@ test "a gap far too small for a float is still seen" {
   expect not spare.covers(Rate(1, 10_650_056_950_805))
   expect spare.minus(Rate(1, 10_650_056_950_807)).shown() == "1/113423713055421844361000442"
 }
-
-type Period = Int where 1 <= it <= max_period
 
 test "giving every rate back leaves no trace" (pairs: List<(Period, Period)>) {
   rates = pairs.map(((a, b)) => Rate(min(a, b), max(a, b)))

@@ -1,7 +1,9 @@
 // Lets claims add up rates as whole numbers. They cut a slot into so many ticks that every rate is
 // a whole number of them. The code never works that number out.
 
-import ./rate { Rate, max_period }
+import ./rate { Period, Rate, max_period }
+
+pub spec data Ticks { count: Int }
 
 pub spec fn ticks_per_slot() -> Int {
   opaque
@@ -12,19 +14,19 @@ pub spec fn ticks_per_slot() -> Int {
 }
 
 // The number of ticks in 1/period of a slot.
-pub spec fn tick_size(rate: Rate) -> Int {
+pub spec fn tick_size(period: Period) -> Int {
   opaque
 
-  claim result > 0 and result * rate.period == ticks_per_slot()
+  claim result > 0 and result * period == ticks_per_slot()
 
-  factorial_without(max_period, rate.period)
+  factorial_without(max_period, period)
 }
 
 // The number of ticks that a rate takes from each slot.
 pub spec fn ticks(rate: Rate) -> Int {
   claim result > 0 and result * rate.period == rate.slots * ticks_per_slot()
 
-  rate.slots * tick_size(rate)
+  rate.slots * tick_size(rate.period)
 }
 
 pub proof fn rates_compare_in_ticks(a: Rate, b: Rate) {
