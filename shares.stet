@@ -6,7 +6,7 @@ part proofs/shares
 import sorted { Entry, Iter, SortedMap }
 import ./rate { Rate }
 import ./shifts { Booked, Shifts, gain_by, raises_bound_the_fall }
-import ./spare { Spare }
+import ./fraction { Fraction }
 import ./task { RateChange, Task, TaskId, booked_rate, period_ends_are_apart }
 import ./ticks { rates_compare_in_ticks, ticks, ticks_per_slot }
 import ./window { max_freed_at, max_start }
@@ -32,7 +32,7 @@ pub const end_of_time = Int.max_value()
 
 pub type Shares {
   // What's spare in the current slot.
-  spare: Spare,
+  spare: Fraction,
   shifts: Shifts,
 
   // By the slot from which each may be reused.
@@ -91,7 +91,7 @@ pub fn Shares.new(workers: Size) -> Shares {
   claim every slot: Int { result.unused_at(slot) == workers * ticks_per_slot() }
   claim result.held_back.entries().size == 0
 
-  Shares { spare: Spare(workers), shifts: Shifts(), held_back: SortedMap.new() }
+  Shares { spare: Fraction(workers), shifts: Shifts(), held_back: SortedMap.new() }
 }
 
 // Takes a rate out of every slot from now on.
@@ -136,7 +136,7 @@ pub fn Shares.add_workers(edit self, count: Int, now: Size) fails NoRoom {
 }
 
 // Fails if leaving just this much spare would overbook a slot, now or later.
-fn Shares.check_room(self, left: Spare, now: Size) fails NoRoom {
+fn Shares.check_room(self, left: Fraction, now: Size) fails NoRoom {
   first = @first_slot_with_room(left, now, end_of_time)
   if first > now {
     fail NoRoom { fits_at: if first < end_of_time { first } else { none } }
@@ -213,7 +213,7 @@ fn Shares.first_slot_for_swap(self, booked: Rate, wanted: Rate, start: Int, end:
 
 // `left` is what would be spare now if some more were taken. Returns the first slot in
 // `start..=end` from which that would overbook no slot before `end`.
-fn Shares.first_slot_with_room(self, left: Spare, start: Int, end: Int) -> Int {
+fn Shares.first_slot_with_room(self, left: Fraction, start: Int, end: Int) -> Int {
   proved require start <= end
   claim @is_first_with_room(result, @spare.ticks() - left.ticks(), start, end)
 

@@ -4,7 +4,7 @@
 import big { Integer }
 import sorted { Entry, SortedMap }
 import ./rate { Rate }
-import ./spare { Spare }
+import ./fraction { Fraction }
 import ./task { RateChange, Task, booked_rate }
 import ./ticks { rates_compare_in_ticks, ticks }
 
@@ -28,7 +28,7 @@ pub spec fn Shift.rise(self) -> Int { max(0, ticks(@to) - ticks(@from)) }
 
 pub spec fn Shift.taken(self) -> Int { @tasks.value() * @rise() }
 
-pub fn Shift.applied_to(self, spare: Spare) -> Spare {
+pub fn Shift.applied_to(self, spare: Fraction) -> Fraction {
   claim result.ticks() == spare.ticks() + @gain()
 
   spare.plus_times(@from, @tasks).plus_times(@to, @tasks.neg())
@@ -38,7 +38,7 @@ pub type Shifts {
   pub readonly by_slot: SortedMap<ShiftKey, Shift>,
 
   // What all the raises will take. The spare time can't fall by more than this.
-  pub readonly raises: Spare,
+  pub readonly raises: Fraction,
 }
   claim @by_slot.is_valid()
   claim every entry in @by_slot.entries() {
@@ -57,7 +57,7 @@ pub spec fn Shifts.gain_by(self, slot: Int) -> Int { gain_by(@by_slot.entries(),
 pub fn Shifts.new() -> Shifts {
   claim every slot: Int { result.gain_by(slot) == 0 }
 
-  Shifts { by_slot: SortedMap.new(), raises: Spare(0) }
+  Shifts { by_slot: SortedMap.new(), raises: Fraction(0) }
 }
 
 // Books a change in place of the one that the task has waiting. Either may be none.
@@ -136,7 +136,7 @@ pub fn Shifts.pop_due(edit self, now: Int) -> Shift? {
 }
 
 // If it's a raise, adds what so many tasks take by it.
-fn Shift.tallied(self, raises: Spare, tasks: Integer) -> Spare {
+fn Shift.tallied(self, raises: Fraction, tasks: Integer) -> Fraction {
   claim result.ticks() == raises.ticks() + tasks.value() * @rise()
 
   proof rates_compare_in_ticks(@from, @to)

@@ -1,5 +1,5 @@
-fn is_exactly(spare: Spare, rate: Rate?) -> Bool {
-  expected = if rate is some(amount) { Spare(0).plus(amount) } else { Spare(0) }
+fn is_exactly(spare: Fraction, rate: Rate?) -> Bool {
+  expected = if rate is some(amount) { Fraction(0).plus(amount) } else { Fraction(0) }
   spare.is_at_least(expected) and expected.is_at_least(spare)
 }
 
@@ -8,7 +8,7 @@ test "equal changes for one slot are kept as one, and come due together" {
   for _ in 0..3 { shifts.book(10, from: Rate(1, 10), to: Rate(1, 5)) }
   expect shifts.by_slot.size == 1 and is_exactly(shifts.raises, Rate(3, 10))
   expect shifts.pop_due(9) is none
-  expect shifts.pop_due(10) is some(due) and is_exactly(due.applied_to(Spare(1)), Rate(7, 10))
+  expect shifts.pop_due(10) is some(due) and is_exactly(due.applied_to(Fraction(1)), Rate(7, 10))
   expect shifts.pop_due(10) is none and is_exactly(shifts.raises, none)
 }
 

@@ -1,6 +1,6 @@
 // Lemmas that restate the arithmetic on fractions in whole ticks.
 
-part of spare
+part of fraction
 
 // If a/b == c/d and c/d == e/f, then a/b == e/f.
 proof fn cross_multiplies(a: Int, b: Int, c: Int, d: Int, e: Int, f: Int) {

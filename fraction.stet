@@ -1,8 +1,7 @@
-// The part of the workers' time that nobody holds. Rates with unrelated periods soon add up to a
-// fraction that no Int can hold, and rounding it would either overload the workers or turn away a
-// task that fits.
+// Exact amounts of the workers' time. Rates with unrelated periods soon add up to a fraction that
+// no Int can hold, and rounding it would either overload the workers or turn away a task that fits.
 
-part proofs/spare
+part proofs/fraction
 
 import big { Integer }
 import ./rate { Rate }
@@ -10,30 +9,30 @@ import ./ticks { Ticks, compares_in_ticks, tick_size, ticks, ticks_per_slot }
 
 // A number of workers, which is negative if a rate that's being tried doesn't fit. It's kept in
 // lowest terms, so tasks that have left don't make it longer.
-pub type Spare { numerator: Integer, denominator: Integer, amount: ProofOnly<Ticks> }
+pub type Fraction { numerator: Integer, denominator: Integer, amount: ProofOnly<Ticks> }
   claim @denominator.value() > 0
   claim @numerator.value() * ticks_per_slot() == @amount.count * @denominator.value()
 
 // The ticks that it amounts to in each slot.
-pub spec fn Spare.ticks(self) -> Int { @amount.count }
+pub spec fn Fraction.ticks(self) -> Int { @amount.count }
 
-pub fn Spare.new(workers: Size) -> Spare {
+pub fn Fraction.new(workers: Size) -> Fraction {
   claim result.ticks() == workers * ticks_per_slot()
 
-  Spare {
+  Fraction {
     numerator: Integer.from_int(workers),
     denominator: Integer.from_int(1),
     amount: proof_only(Ticks { count: workers * ticks_per_slot() }),
   }
 }
 
-pub fn Spare.is_negative(self) -> Bool {
+pub fn Fraction.is_negative(self) -> Bool {
   claim result == (@ticks() < 0)
 
   @numerator.compare(Integer.from_int(0)) < 0
 }
 
-pub fn Spare.is_at_least(self, other: Spare) -> Bool {
+pub fn Fraction.is_at_least(self, other: Fraction) -> Bool {
   claim result == (@ticks() >= other.ticks())
 
   proof compares_in_ticks(
@@ -48,29 +47,29 @@ pub fn Spare.is_at_least(self, other: Spare) -> Bool {
   @numerator.mul(other.denominator).compare(other.numerator.mul(@denominator)) >= 0
 }
 
-pub fn Spare.minus(self, rate: Rate) -> Spare {
+pub fn Fraction.minus(self, rate: Rate) -> Fraction {
   claim result.ticks() == @ticks() - ticks(rate)
 
   @add(Integer.from_int(-rate.slots), rate)
 }
 
-pub fn Spare.plus(self, rate: Rate) -> Spare {
+pub fn Fraction.plus(self, rate: Rate) -> Fraction {
   claim result.ticks() == @ticks() + ticks(rate)
 
   @add(Integer.from_int(rate.slots), rate)
 }
 
-pub fn Spare.plus_times(self, rate: Rate, times: Integer) -> Spare {
+pub fn Fraction.plus_times(self, rate: Rate, times: Integer) -> Fraction {
   claim result.ticks() == @ticks() + times.value() * ticks(rate)
 
   @add(times.mul_int(rate.slots), rate)
 }
 
 // Adds whole workers, or takes them away if the count is negative. No factor can cancel.
-pub fn Spare.plus_workers(self, count: Int) -> Spare {
+pub fn Fraction.plus_workers(self, count: Int) -> Fraction {
   claim result.ticks() == @ticks() + count * ticks_per_slot()
 
-  Spare {
+  Fraction {
     numerator: @numerator.add(@denominator.mul_int(count)),
     denominator: @denominator,
     amount: proof_only(Ticks { count: @ticks() + count * ticks_per_slot() }),
@@ -79,7 +78,7 @@ pub fn Spare.plus_workers(self, count: Int) -> Spare {
 
 // Adds so many slots in each of the rate's periods. Only a factor that the two denominators share
 // can cancel (Knuth, TAOCP 4.5.1), so this takes time in proportion to the fraction's length.
-fn Spare.add(self, slots: Integer, rate: Rate) -> Spare {
+fn Fraction.add(self, slots: Integer, rate: Rate) -> Fraction {
   claim result.ticks() == @ticks() + slots.value() * tick_size(rate.period)
 
   (own_part, period_part, shared) = cancel(@denominator, rate.period)
@@ -96,7 +95,7 @@ fn Spare.add(self, slots: Integer, rate: Rate) -> Spare {
     count,
     ticks_per_slot(),
   )
-  Spare { numerator, denominator, amount: proof_only(Ticks { count }) }
+  Fraction { numerator, denominator, amount: proof_only(Ticks { count }) }
 }
 
 // Divides both numbers by their greatest common divisor, and returns them, followed by that

@@ -1,11 +1,11 @@
 import ./rate { Period, max_period }
 
-fn Spare.shown(self) -> Text { "{@numerator}/{@denominator}" }
+fn Fraction.shown(self) -> Text { "{@numerator}/{@denominator}" }
 
-fn Spare.covers(self, rate: Rate) -> Bool { @is_at_least(Spare(0).plus(rate)) }
+fn Fraction.covers(self, rate: Rate) -> Bool { @is_at_least(Fraction(0).plus(rate)) }
 
-fn left_of(workers: Size, rates: [Rate]) -> Spare? {
-  var spare = Spare(workers)
+fn left_of(workers: Size, rates: [Rate]) -> Fraction? {
+  var spare = Fraction(workers)
   for rate in rates { spare = spare.minus(rate) }
   if spare.is_negative() { none } else { spare }
 }
@@ -18,14 +18,14 @@ test "rates can fill the workers to the brim, and no further" {
 }
 
 test "a shortfall is exact too" {
-  short = Spare(1).minus(Rate(3, 4)).minus(Rate(2, 3))
+  short = Fraction(1).minus(Rate(3, 4)).minus(Rate(2, 3))
   expect short.is_negative() and short.shown() == "-5/12"
   expect short.plus_times(Rate(1, 6), Integer.from_int(4)).shown() == "1/4"
 }
 
 test "whole workers come and go in lowest terms" {
   (count, shown) = each((2, "9/4"), (0, "1/4"), (-1, "-3/4"))
-  expect Spare(1).minus(Rate(3, 4)).plus_workers(count).shown() == shown
+  expect Fraction(1).minus(Rate(3, 4)).plus_workers(count).shown() == shown
 }
 
 // Sylvester's sequence: each unit fraction leaves just 1/(the next number - 1).
