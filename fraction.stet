@@ -4,11 +4,17 @@
 part proofs/fraction
 
 import big { Integer }
-import ./rate { Rate }
+import ./rate { Period, Rate }
 import ./ticks { Ticks, compares_in_ticks, tick_size, ticks, ticks_per_slot }
 
-// A number of workers, which is negative if a rate that's being tried doesn't fit. It's kept in
-// lowest terms, so tasks that have left don't make it longer.
+// So many slots in each of a period.
+pub type Term = MapEntry<Period, Integer>
+
+pub spec fn ticks_of(terms: [Term]) -> Int {
+  terms.sum(term => term.value.value() * tick_size(term.key))
+}
+
+// A number of workers, which may be negative.
 pub type Fraction { numerator: Integer, denominator: Integer, amount: ProofOnly<Ticks> }
   claim @denominator.value() > 0
   claim @numerator.value() * ticks_per_slot() == @amount.count * @denominator.value()
@@ -25,6 +31,11 @@ pub fn Fraction.new(workers: Size) -> Fraction {
     amount: proof_only(Ticks { count: workers * ticks_per_slot() }),
   }
 }
+
+fn Fraction.bits(self) -> Int { @denominator.magnitude.bit_length() }
+
+// Whether working with it takes about as little time as with any fraction.
+pub fn Fraction.is_short(self) -> Bool { @bits() <= 256 }
 
 pub fn Fraction.is_negative(self) -> Bool {
   claim result == (@ticks() < 0)
@@ -50,19 +61,19 @@ pub fn Fraction.is_at_least(self, other: Fraction) -> Bool {
 pub fn Fraction.minus(self, rate: Rate) -> Fraction {
   claim result.ticks() == @ticks() - ticks(rate)
 
-  @add(Integer.from_int(-rate.slots), rate)
+  @add(Integer.from_int(-rate.slots), rate.period)
 }
 
 pub fn Fraction.plus(self, rate: Rate) -> Fraction {
   claim result.ticks() == @ticks() + ticks(rate)
 
-  @add(Integer.from_int(rate.slots), rate)
+  @add(Integer.from_int(rate.slots), rate.period)
 }
 
 pub fn Fraction.plus_times(self, rate: Rate, times: Integer) -> Fraction {
   claim result.ticks() == @ticks() + times.value() * ticks(rate)
 
-  @add(times.mul_int(rate.slots), rate)
+  @add(times.mul_int(rate.slots), rate.period)
 }
 
 // Adds whole workers, or takes them away if the count is negative. No factor can cancel.
@@ -76,26 +87,110 @@ pub fn Fraction.plus_workers(self, count: Int) -> Fraction {
   }
 }
 
-// Adds so many slots in each of the rate's periods. Only a factor that the two denominators share
-// can cancel (Knuth, TAOCP 4.5.1), so this takes time in proportion to the fraction's length.
-fn Fraction.add(self, slots: Integer, rate: Rate) -> Fraction {
-  claim result.ticks() == @ticks() + slots.value() * tick_size(rate.period)
+// Adds so many slots in every period, and cancels what it can, so that tasks that have left don't
+// make it longer. Only a factor that the two denominators share can cancel (Knuth, TAOCP 4.5.1), so
+// this takes time in proportion to the fraction's length.
+pub fn Fraction.add(self, slots: Integer, period: Period) -> Fraction {
+  claim result.ticks() == @ticks() + slots.value() * tick_size(period)
 
-  (own_part, period_part, shared) = cancel(@denominator, rate.period)
+  (own_part, period_part, shared) = cancel(@denominator, period)
   total = @numerator.mul_int(period_part).add(own_part.mul(slots))
-  spec unreduced = @numerator.value() * rate.period + slots.value() * @denominator.value()
+  spec unreduced = @numerator.value() * period + slots.value() * @denominator.value()
   (numerator, shared_part, _) = cancel(total, shared)
   denominator = own_part.mul_int(period_part * shared_part)
-  spec count = @ticks() + slots.value() * tick_size(rate.period)
+  spec count = @ticks() + slots.value() * tick_size(period)
   proof cross_multiplies(
     numerator.value(),
     denominator.value(),
     unreduced,
-    @denominator.value() * rate.period,
+    @denominator.value() * period,
     count,
     ticks_per_slot(),
   )
   Fraction { numerator, denominator, amount: proof_only(Ticks { count }) }
+}
+
+// A few terms are added one at a time. Many are added in a single pass, which costs about as much
+// as one term for each 500 bits of the sum.
+pub fn Fraction.add_all(self, terms: [Term]) -> Fraction {
+  claim result.ticks() == @ticks() + ticks_of(terms)
+
+  if terms.size > @bits() / 500 { return @cross_add(sum_of(terms)).reduced() }
+
+  var sum = copy self
+  for at, term in terms {
+    invariant sum.ticks() == @ticks() + ticks_of(terms[..at])
+
+    sum = sum.add(term.value, term.key)
+  }
+
+  sum
+}
+
+// Adds up each half first, since numbers of like size are the quickest to multiply.
+fn sum_of(terms: [Term]) -> Fraction {
+  claim result.ticks() == ticks_of(terms)
+  decreases terms.size
+
+  if terms.size <= 1 {
+    term = terms.first() else return Fraction(0)
+    return Fraction(0).add(term.value, term.key)
+  }
+
+  half = terms.size / 2
+  sum_of(terms[..half]).cross_add(sum_of(terms[half..]))
+}
+
+fn Fraction.cross_add(self, other: Fraction) -> Fraction {
+  claim result.ticks() == @ticks() + other.ticks()
+
+  @add_scaled(other.denominator, other, @denominator)
+}
+
+// Adds two fractions, given factors that make their denominators equal.
+fn Fraction.add_scaled(self, factor: Integer, other: Fraction, other_factor: Integer) -> Fraction {
+  proved require factor.value() > 0
+  proved require @denominator.value() * factor.value()
+    == other.denominator.value() * other_factor.value()
+  claim result.ticks() == @ticks() + other.ticks()
+
+  Fraction {
+    numerator: @numerator.mul(factor).add(other.numerator.mul(other_factor)),
+    denominator: @denominator.mul(factor),
+    amount: proof_only(Ticks { count: @ticks() + other.ticks() }),
+  }
+}
+
+fn Fraction.reduced(self) -> Fraction {
+  claim result.ticks() == @ticks()
+
+  (numerator, denominator) = cancel_long(@numerator, @denominator)
+  proof cross_multiplies(
+    numerator.value(),
+    denominator.value(),
+    @numerator.value(),
+    @denominator.value(),
+    @ticks(),
+    ticks_per_slot(),
+  )
+  Fraction { numerator, denominator, amount: @amount }
+}
+
+// Divides both numbers by their greatest common divisor. `big` doesn't prove that it finds one, so
+// that's checked.
+fn cancel_long(a: Integer, b: Integer) -> (Integer, Integer) {
+  proved require b.value() > 0
+  claim result.1.value() > 0 and result.0.value() * b.value() == a.value() * result.1.value()
+
+  divisor = a.magnitude.gcd(b.magnitude).to_integer()
+  if a.div_rem_floor(divisor) is some(first)
+      and b.div_rem_floor(divisor) is some(second)
+      and first.remainder.is_zero()
+      and second.remainder.is_zero() {
+    return (first.quotient, second.quotient)
+  }
+
+  (a, b)
 }
 
 // Divides both numbers by their greatest common divisor, and returns them, followed by that

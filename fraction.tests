@@ -1,4 +1,4 @@
-import ./rate { Period, max_period }
+import ./rate { max_period }
 
 fn Fraction.shown(self) -> Text { "{@numerator}/{@denominator}" }
 
@@ -42,4 +42,16 @@ test "giving every rate back leaves no trace" (pairs: List<(Period, Period)>) {
   var spare = left_of(rates.size, rates) else panic("there's a worker for each rate")
   for rate in rates { spare = spare.plus(rate) }
   expect spare.shown() == "{rates.size}/1"
+}
+
+test "many terms at once come to the same as one at a time" (
+  start: List<Period>,
+  more: List<Period>,
+) {
+  var sum = Fraction(0)
+  for period in start { sum = sum.add(Integer.from_int(-1), period) }
+  terms = more.map(period => Term { key: period, value: Integer.from_int(1) })
+  at_once = sum.add_all(terms)
+  for term in terms { sum = sum.add(term.value, term.key) }
+  expect at_once.shown() == sum.shown()
 }

@@ -1,0 +1,38 @@
+// One change in the workers' spare time.
+
+import big { Integer }
+import ./estimate { Estimate }
+import ./rate { Period, Rate }
+import ./ticks { tick_size, ticks, ticks_per_slot }
+
+// So many more slots in every period, or fewer if it's negative.
+pub type Gain {
+  pub readonly slots: Integer,
+  pub readonly period: Period,
+  pub readonly estimate: Estimate,
+}
+  claim @estimate.ticks() == @slots.value() * tick_size(@period)
+
+pub spec fn Gain.ticks(self) -> Int { @estimate.ticks() }
+
+fn Gain.new(slots: Int, period: Period) -> Gain {
+  Gain { slots: Integer.from_int(slots), period, estimate: Estimate.of(slots, period) }
+}
+
+pub fn Gain.freeing(rate: Rate) -> Gain {
+  claim result.ticks() == ticks(rate)
+
+  Gain(rate.slots, rate.period)
+}
+
+pub fn Gain.taking(rate: Rate) -> Gain {
+  claim result.ticks() == -ticks(rate)
+
+  Gain(-rate.slots, rate.period)
+}
+
+pub fn Gain.of_workers(count: Int) -> Gain {
+  claim result.ticks() == count * ticks_per_slot()
+
+  Gain(count, 1)
+}
