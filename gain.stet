@@ -31,6 +31,13 @@ pub fn Gain.taking(rate: Rate) -> Gain {
   Gain(-rate.slots, rate.period)
 }
 
+pub fn Gain.plus(self, other: Gain) -> Gain {
+  proved require other.period == @period
+  claim result.ticks() == @ticks() + other.ticks()
+
+  Gain { slots: @slots.add(other.slots), period: @period, estimate: @estimate.plus(other.estimate) }
+}
+
 pub fn Gain.of_workers(count: Int) -> Gain {
   claim result.ticks() == count * ticks_per_slot()
 
