@@ -78,3 +78,21 @@ pub fn Estimate.is_negative(self) -> Bool? {
   error = try @error
   if @low >= 0 { false } else if @low + error < 0 { true } else { none }
 }
+
+// Returns none if they're too close to tell.
+pub fn Estimate.is_below(self, other: Estimate) -> Bool? {
+  claim if result is some(answer) { answer == (@ticks() < other.ticks()) }
+
+  @plus(other.negated()).is_negative()
+}
+
+fn Estimate.negated(self) -> Estimate {
+  claim result.ticks() == -@ticks()
+
+  amount: ProofOnly<Ticks> = proof_only(Ticks { count: -@ticks() })
+  if @error is some(error) and i128(-error).checked_sub(@low) is some(low) {
+    return Estimate { low, error, amount }
+  }
+
+  Estimate.unknown(amount)
+}

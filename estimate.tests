@@ -34,3 +34,9 @@ test "nothing is known of a sum that overflows" {
   expect most.is_negative() == false and most.plus(most).is_negative() is none
   expect left_of(1 << 56, []).min(most).is_negative() is none
 }
+
+test "one is only below another if it surely is" {
+  (third, half) = (Estimate.of(1, 3), Estimate.of(1, 2))
+  expect third.is_below(half) == true and half.is_below(third) == false
+  expect third.is_below(Estimate.of(2, 6)) is none
+}

@@ -64,7 +64,7 @@ pub fn Fraction.minus(self, rate: Rate) -> Fraction {
   @add(Integer.from_int(-rate.slots), rate.period)
 }
 
-pub fn Fraction.plus(self, rate: Rate) -> Fraction {
+pub fn Fraction.plus_rate(self, rate: Rate) -> Fraction {
   claim result.ticks() == @ticks() + ticks(rate)
 
   @add(Integer.from_int(rate.slots), rate.period)
@@ -108,6 +108,31 @@ pub fn Fraction.add(self, slots: Integer, period: Period) -> Fraction {
     ticks_per_slot(),
   )
   Fraction { numerator, denominator, amount: proof_only(Ticks { count }) }
+}
+
+// Cancelling a long sum would cost far more than adding, so only a short one is reduced.
+pub fn Fraction.plus(self, other: Fraction) -> Fraction {
+  claim result.ticks() == @ticks() + other.ticks()
+
+  (own_part, other_part) = cancel_long(@denominator, other.denominator)
+  sum = @add_scaled(other_part, other, own_part)
+  if sum.is_short() or sum.numerator.is_zero() { sum.reduced() } else { sum }
+}
+
+pub fn Fraction.min(self, other: Fraction) -> Fraction {
+  claim result.ticks() == min(@ticks(), other.ticks())
+
+  if @plus(other.negated()).is_negative() { self } else { other }
+}
+
+fn Fraction.negated(self) -> Fraction {
+  claim result.ticks() == -@ticks()
+
+  Fraction {
+    numerator: @numerator.neg(),
+    denominator: @denominator,
+    amount: proof_only(Ticks { count: -@ticks() }),
+  }
 }
 
 // A few terms are added one at a time. Many are added in a single pass, which costs about as much

@@ -2,7 +2,7 @@ import ./rate { max_period }
 
 fn Fraction.shown(self) -> Text { "{@numerator}/{@denominator}" }
 
-fn Fraction.covers(self, rate: Rate) -> Bool { @is_at_least(Fraction(0).plus(rate)) }
+fn Fraction.covers(self, rate: Rate) -> Bool { @is_at_least(Fraction(0).plus_rate(rate)) }
 
 fn left_of(workers: Size, rates: [Rate]) -> Fraction? {
   var spare = Fraction(workers)
@@ -40,7 +40,7 @@ test "a gap far too small for a float is still seen" {
 test "giving every rate back leaves no trace" (pairs: List<(Period, Period)>) {
   rates = pairs.map(((a, b)) => Rate(min(a, b), max(a, b)))
   var spare = left_of(rates.size, rates) else panic("there's a worker for each rate")
-  for rate in rates { spare = spare.plus(rate) }
+  for rate in rates { spare = spare.plus_rate(rate) }
   expect spare.shown() == "{rates.size}/1"
 }
 

@@ -208,7 +208,7 @@ fn Shares.first_slot_for_swap(self, booked: Rate, wanted: Rate, start: Int, end:
   claim @is_first_with_room(result, ticks(wanted) - ticks(booked), start, end)
 
   if not booked.is_below(wanted) { return start }
-  @first_slot_with_room(@spare.plus(booked).minus(wanted), start, end)
+  @first_slot_with_room(@spare.plus_rate(booked).minus(wanted), start, end)
 }
 
 // `left` is what would be spare now if some more were taken. Returns the first slot in
@@ -245,7 +245,7 @@ fn Shares.first_slot_with_room(self, left: Fraction, start: Int, end: Int) -> In
       proof spare_between(self, made, freed, slot, shift_at)
       slot = shift_at
     } else if next_share is some(share) and share.key.0 <= slot {
-      spare = spare.plus(share.value)
+      spare = spare.plus_rate(share.value)
       next_share = held.next()
       spec freed += 1
     } else {
@@ -312,7 +312,7 @@ pub fn Shares.settle_due(edit self, now: Size) {
     decreases @held_back.size
 
     freed = @held_back.pop_first() else never
-    @spare = @spare.plus(freed.value)
+    @spare = @spare.plus_rate(freed.value)
   }
 
   while @shifts.pop_due(now) is some(shift) {

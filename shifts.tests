@@ -1,5 +1,5 @@
 fn is_exactly(spare: Fraction, rate: Rate?) -> Bool {
-  expected = if rate is some(amount) { Fraction(0).plus(amount) } else { Fraction(0) }
+  expected = if rate is some(amount) { Fraction(0).plus_rate(amount) } else { Fraction(0) }
   spare.is_at_least(expected) and expected.is_at_least(spare)
 }
 

@@ -9,7 +9,7 @@ import ./rate { Period }
 import ./ticks { ticks_per_slot }
 
 pub type Spare {
-  pub readonly estimate: Estimate,
+  estimate: Estimate,
   summed: Fraction,
 
   // The slots in each period that are yet to be added to that.
@@ -39,11 +39,23 @@ pub fn Spare.add(edit self, gain: Gain) {
   if not slots.is_zero() { @put_off[gain.period] = slots }
 }
 
-// Adds up what was put off, and keeps the sum for next time.
-pub fn Spare.exact(edit self) -> Fraction {
-  claim result.ticks() == @ticks() and @ticks() == (old self).ticks()
+// Estimates what would be spare with some more gains.
+pub fn Spare.estimate_with(self, trial: [Gain]) -> Estimate {
+  claim result.ticks() == @ticks() + trial.sum(gain => gain.ticks())
+
+  var left = @estimate
+  for gain in trial { left = left.plus(gain.estimate) }
+  left
+}
+
+// The same, exactly. It adds up what was put off, and keeps that sum for next time.
+pub fn Spare.exact_with(edit self, trial: [Gain]) -> Fraction {
+  claim @ticks() == (old self).ticks()
+  claim result.ticks() == @ticks() + trial.sum(gain => gain.ticks())
 
   @summed = @summed.add_all(@put_off.entry_list())
   @put_off = Map()
-  @summed
+  var left = copy @summed
+  for gain in trial { left = left.add(gain.slots, gain.period) }
+  left
 }

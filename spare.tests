@@ -15,10 +15,10 @@ test "what was put off is added exactly" {
   var spare = left_by_series(2_000)
   expect spare.put_off.size > 1_000
   spare.add(Gain.taking(Rate(1, 2_000)))
-  expect not spare.exact().is_negative() and spare.put_off.is_empty()
+  expect not spare.exact_with([]).is_negative() and spare.put_off.is_empty()
   spare.add(Gain.taking(Rate(1, max_period - 1)))
   spare.add(Gain.freeing(Rate(1, max_period)))
-  expect spare.estimate.is_negative() is none and spare.exact().is_negative()
+  expect spare.estimate.is_negative() is none and spare.exact_with([]).is_negative()
 }
 
 test "nothing is put off while the sum stays short" {
