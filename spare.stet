@@ -59,3 +59,11 @@ pub fn Spare.exact_with(edit self, trial: [Gain]) -> Fraction {
   for gain in trial { left = left.add(gain.slots, gain.period) }
   left
 }
+
+// Whether it would be negative with some more gains.
+pub fn Spare.is_negative_with(edit self, trial: [Gain]) -> Bool {
+  claim @ticks() == (old self).ticks()
+  claim result == (@ticks() + trial.sum(gain => gain.ticks()) < 0)
+
+  @estimate_with(trial).is_negative() else @exact_with(trial).is_negative()
+}
