@@ -83,6 +83,13 @@ spec fn Scheduler.booked_at(self, slot: Int) -> Int {
 
 spec fn Scheduler.capacity(self) -> Int { @seating.workers * ticks_per_slot() }
 
+// Whether nothing differs but which exact sums have been worked out, which only affects speed.
+spec fn Scheduler.is_like(self, other: Scheduler) -> Bool {
+  identical(@roster, other.roster)
+    and identical(@seating, other.seating)
+    and @shares.is_like(other.shares)
+}
+
 // Whether one more task, from this slot on, would overbook no slot.
 spec fn Scheduler.has_room_from(self, start: Int, rate: Rate) -> Bool {
   every slot in start..end_of_time { @booked_at(slot) + ticks(rate) <= @capacity() }
@@ -131,7 +138,7 @@ pub fn Scheduler.add(edit self, rate: Rate) -> TaskId fails NoRoom {
       and added.share_at(@now()) == 0
       and every other: TaskId { other == result or @task(other) == (old self).task(other) }
   } else {
-    identical(self, old self)
+    @is_like(old self)
   }
 
   claim identical(@seating, old @seating)
@@ -168,7 +175,7 @@ pub fn Scheduler.change_rate(edit self, id: TaskId, rate: Rate) -> Int fails Cha
   claim @now() == (old self).now() and identical(@seating, old @seating)
   claim @shares.held_back.entries() == (old @shares.held_back).entries()
   claim every other: TaskId { other == id or @task(other) == (old self).task(other) }
-  claim if fails { identical(self, old self) }
+  claim if fails { @is_like(old self) }
   claim (fails :task_gone) == ((old self).task(id) is none)
 
   // The change is made at once, or else waits for the slot that's returned. Either way, the task
@@ -297,7 +304,8 @@ pub fn Scheduler.set_workers(edit self, workers: Size) fails NoRoom {
   claim terminates
   claim out_of_numbers never called
   claim if succeeds { @workers() == workers }
-  claim if fails or workers == (old self).workers() { identical(self, old self) }
+  claim if fails { @is_like(old self) }
+  claim if workers == (old self).workers() { identical(self, old self) }
   claim identical(@roster, old @roster) and identical(@shares.held_back, old @shares.held_back)
 
   // It's accepted exactly when it overbooks no slot, and a refusal says from which slot it

@@ -3,12 +3,12 @@
 
 part proofs/shares
 
-import sorted { Entry, Iter, SortedMap }
+import sorted { Entry, SortedMap }
+import ./gain { Gain }
 import ./rate { Rate }
-import ./shifts { Booked, Shifts, gain_by, raises_bound_the_fall }
-import ./fraction { Fraction }
 import ./task { RateChange, Task, TaskId, booked_rate, period_ends_are_apart }
 import ./ticks { rates_compare_in_ticks, ticks, ticks_per_slot }
+import ./timeline { Timeline }
 import ./window { max_freed_at, max_start }
 
 // Why a new task or a number of workers was refused. `fits_at` is the first slot at which it would
@@ -31,22 +31,24 @@ pub type Held = Entry<(Int, TaskId), Rate>
 pub const end_of_time = Int.max_value()
 
 pub type Shares {
-  // What's spare in the current slot.
-  spare: Fraction,
-  shifts: Shifts,
+  timeline: Timeline,
 
-  // By the slot from which each may be reused.
+  // The shares that are held back, by the slot from which each may be reused.
   pub readonly held_back: SortedMap<(Int, TaskId), Rate>,
 }
   claim @held_back.is_valid()
 
+pub spec fn Shares.spare_at(self, slot: Int) -> Int { @timeline.spare_at(slot) }
+
 // The ticks of a slot that will belong to no running task, and so be either spare or held back.
 pub spec fn Shares.unused_at(self, slot: Int) -> Int {
-  @spare.ticks() + total(@held_back.entries()) + @shifts.gain_by(slot)
+  @spare_at(slot) + total_at(@held_back.entries(), slot)
 }
 
-pub spec fn Shares.spare_at(self, slot: Int) -> Int {
-  @unused_at(slot) - total_at(@held_back.entries(), slot)
+// Whether the two only differ in which exact sums have been worked out.
+pub spec fn Shares.is_like(self, other: Shares) -> Bool {
+  identical(@held_back, other.held_back)
+    and every slot: Int { @spare_at(slot) == other.spare_at(slot) }
 }
 
 pub spec fn total(held: [Held]) -> Int { held.sum(entry => ticks(entry.value)) }
@@ -91,7 +93,7 @@ pub fn Shares.new(workers: Size) -> Shares {
   claim every slot: Int { result.unused_at(slot) == workers * ticks_per_slot() }
   claim result.held_back.entries().size == 0
 
-  Shares { spare: Fraction(workers), shifts: Shifts(), held_back: SortedMap.new() }
+  Shares { timeline: Timeline(workers), held_back: SortedMap.new() }
 }
 
 // Takes a rate out of every slot from now on.
@@ -101,7 +103,7 @@ pub fn Shares.reserve(edit self, rate: Rate, now: Size) fails NoRoom {
     identical(@held_back, old @held_back)
       and every slot: Int { @unused_at(slot) == (old self).unused_at(slot) - ticks(rate) }
   } else {
-    identical(self, old self)
+    @is_like(old self)
   }
 
   claim if fails NoRoom { fits_at } {
@@ -109,9 +111,9 @@ pub fn Shares.reserve(edit self, rate: Rate, now: Size) fails NoRoom {
       and fits_at != end_of_time
   }
 
-  left = @spare.minus(rate)
-  @check_room(left, now)
-  @spare = left
+  loss = Gain.taking(rate)
+  @check_room(loss, now)
+  @timeline.add(loss)
 }
 
 // Adds workers to every slot from now on, or takes them away if the count is negative.
@@ -122,7 +124,7 @@ pub fn Shares.add_workers(edit self, count: Int, now: Size) fails NoRoom {
     identical(@held_back, old @held_back)
       and every slot: Int { @unused_at(slot) == (old self).unused_at(slot) + gain }
   } else {
-    identical(self, old self)
+    @is_like(old self)
   }
 
   claim if fails NoRoom { fits_at } {
@@ -130,14 +132,14 @@ pub fn Shares.add_workers(edit self, count: Int, now: Size) fails NoRoom {
       and fits_at != end_of_time
   }
 
-  left = @spare.plus_workers(count)
-  if count < 0 { @check_room(left, now) }
-  @spare = left
+  workers = Gain.of_workers(count)
+  if count < 0 { @check_room(workers, now) }
+  @timeline.add(workers)
 }
 
-// Fails if leaving just this much spare would overbook a slot, now or later.
-fn Shares.check_room(self, left: Fraction, now: Size) fails NoRoom {
-  first = @first_slot_with_room(left, now, end_of_time)
+// Fails if this loss would overbook a slot, now or later.
+fn Shares.check_room(edit self, loss: Gain, now: Size) fails NoRoom {
+  first = @timeline.first_slot_with_room([loss], now, end_of_time)
   if first > now {
     fail NoRoom { fits_at: if first < end_of_time { first } else { none } }
   }
@@ -145,9 +147,10 @@ fn Shares.check_room(self, left: Fraction, now: Size) fails NoRoom {
 
 // Returns the slot from which a task could have this rate, or none if there isn't one. The change
 // that it already has waiting is left out of account.
-pub fn Shares.slot_for_change(self, task: Task, rate: Rate, now: Size) -> Int? {
+pub fn Shares.slot_for_change(edit self, task: Task, rate: Rate, now: Size) -> Int? {
   proved require task.rate_since <= now and not task.has_change_due(now) and @frees_in_time(task)
   proved require every slot in now..end_of_time { @spare_at(slot) >= 0 }
+  claim @is_like(old self)
   claim if result is some(start) {
     now <= start <= max_start
       and @allows(task, rate, start, now)
@@ -191,9 +194,10 @@ pub fn Shares.slot_for_change(self, task: Task, rate: Rate, now: Size) -> Int? {
 }
 
 // Returns the first slot from which the other tasks leave room for this one to have this rate.
-fn Shares.first_slot_for_task(self, task: Task, rate: Rate, now: Size) -> Int {
+fn Shares.first_slot_for_task(edit self, task: Task, rate: Rate, now: Size) -> Int {
   proved require not task.has_change_due(now)
   proved require every slot in now..end_of_time { @spare_at(slot) >= 0 }
+  claim @is_like(old self)
   claim result == now or (result > now and @room_for(task, result - 1) < ticks(rate))
   claim every slot in result..end_of_time { @room_for(task, slot) >= ticks(rate) }
 
@@ -202,60 +206,15 @@ fn Shares.first_slot_for_task(self, task: Task, rate: Rate, now: Size) -> Int {
   if first > change.starts_at { first } else { @first_slot_for_swap(task.rate, rate, now, first) }
 }
 
-// Like `first_slot_with_room`, for one rate in place of another.
-fn Shares.first_slot_for_swap(self, booked: Rate, wanted: Rate, start: Int, end: Int) -> Int {
+// Returns the first slot in `start..=end` from which one rate in place of another would overbook no
+// slot before `end`.
+fn Shares.first_slot_for_swap(edit self, booked: Rate, wanted: Rate, start: Int, end: Int) -> Int {
   proved require start <= end and every slot in start..end { @spare_at(slot) >= 0 }
+  claim @is_like(old self)
   claim @is_first_with_room(result, ticks(wanted) - ticks(booked), start, end)
 
   if not booked.is_below(wanted) { return start }
-  @first_slot_with_room(@spare.plus_rate(booked).minus(wanted), start, end)
-}
-
-// `left` is what would be spare now if some more were taken. Returns the first slot in
-// `start..=end` from which that would overbook no slot before `end`.
-fn Shares.first_slot_with_room(self, left: Fraction, start: Int, end: Int) -> Int {
-  proved require start <= end
-  claim @is_first_with_room(result, @spare.ticks() - left.ticks(), start, end)
-
-  proof spare_is_bounded(self)
-  if left.is_at_least(@shifts.raises) { return start }
-
-  // Goes through both lists in order of slot. `first` is just past the last slot that was short.
-  var shifts = @shifts.by_slot.iter(), held = @held_back.iter()
-  var next_shift = shifts.next(), next_share = held.next()
-  var spare = copy left, slot = start, first = start
-  spec (all_shifts, all_held) = (@shifts.by_slot.entries(), @held_back.entries())
-  spec wanted = @spare.ticks() - left.ticks()
-  spec var made = 0, freed = 0
-  while slot < end {
-    invariant is_at(all_shifts, made, next_shift, shifts)
-      and is_at(all_held, freed, next_share, held)
-    invariant @has_passed(made, freed, slot) and slot <= end
-    invariant spare.ticks() == @spare_after(made, freed) - wanted
-    invariant @is_first_with_room(first, wanted, start, slot)
-    decreases all_shifts.size - made + all_held.size - freed + end - slot
-
-    shift_at = min(end, next_shift?.key.0 else end)
-    if next_shift is some(shift) and shift.key.0 <= slot {
-      spare = shift.value.applied_to(spare)
-      next_shift = shifts.next()
-      spec made += 1
-    } else if not spare.is_negative() {
-      // Only a shift can take room away, so no more shares need adding up before the next one.
-      proof spare_between(self, made, freed, slot, shift_at)
-      slot = shift_at
-    } else if next_share is some(share) and share.key.0 <= slot {
-      spare = spare.plus_rate(share.value)
-      next_share = held.next()
-      spec freed += 1
-    } else {
-      first = min(shift_at, next_share?.key.0 else end)
-      proof spare_between(self, made, freed, slot, first)
-      slot = first
-    }
-  }
-
-  first
+  @timeline.first_slot_with_room([Gain.freeing(booked), Gain.taking(wanted)], start, end)
 }
 
 // Books a change in place of the one that the task has waiting. Either may be none.
@@ -268,7 +227,13 @@ pub fn Shares.replace_change(edit self, task: Task, change: RateChange?) {
         - ticks(booked_rate(task.rate, change, slot))
   }
 
-  @shifts.replace(task, change)
+  if task.change is some(dropped) { @book(dropped.starts_at, from: dropped.rate, to: task.rate) }
+  if change is some(booked) { @book(booked.starts_at, from: task.rate, to: booked.rate) }
+}
+
+fn Shares.book(edit self, slot: Int, from: Rate, to: Rate) {
+  @timeline.book(slot, Gain.freeing(from))
+  @timeline.book(slot, Gain.taking(to))
 }
 
 // Drops a departing task's waiting change, and holds back its present rate.
@@ -293,11 +258,12 @@ pub fn Shares.hold_back(edit self, id: TaskId, task: Task, until: Int) {
       == total_at((old @held_back).entries(), slot) + if slot < until { ticks(rate) } else { 0 }
   }
 
-  @shifts.replace(task, none)
+  @replace_change(task, none)
+  @timeline.book(until, Gain.freeing(task.rate))
   _ = @held_back.put((until, id), task.rate)
 }
 
-// Frees the shares that were held back until `now` or earlier, and makes the shifts that are due.
+// Frees the shares that were held back until `now` or earlier, and makes the changes that are due.
 pub fn Shares.settle_due(edit self, now: Size) {
   claim every slot in now..end_of_time { @unused_at(slot) == (old self).unused_at(slot) }
   claim @held_back.entries() == (old @held_back).entries().filter(entry => entry.key.0 > now)
@@ -311,13 +277,8 @@ pub fn Shares.settle_due(edit self, now: Size) {
       == (old @held_back).entries().filter(held => held.key.0 > now)
     decreases @held_back.size
 
-    freed = @held_back.pop_first() else never
-    @spare = @spare.plus_rate(freed.value)
+    _ = @held_back.pop_first()
   }
 
-  while @shifts.pop_due(now) is some(shift) {
-    decreases @shifts.by_slot.size
-
-    @spare = shift.applied_to(@spare)
-  }
+  @timeline.settle_due(now)
 }

@@ -2,8 +2,8 @@
 fn shares_with_dip() -> Shares {
   var shares = Shares(1)
   for rate in [Rate(1, 4), Rate(3, 10)] { shares.reserve(rate, now: 0) }
-  shares.shifts.book(4, from: Rate(1, 4), to: Rate(1, 2))
-  shares.shifts.book(10, from: Rate(3, 10), to: Rate(1, 10))
+  shares.book(4, from: Rate(1, 4), to: Rate(1, 2))
+  shares.book(10, from: Rate(3, 10), to: Rate(1, 10))
   shares
 }
 
@@ -26,8 +26,8 @@ test "a raise and a cut in one slot leave no gap between them, whichever is list
   (low, high) = each((1, 4), (3, 2))
   var shares = Shares(1)
   shares.reserve(Rate(5, 10), now: 0)
-  shares.shifts.book(10, from: Rate(low, 10), to: Rate(low + 1, 10))
-  shares.shifts.book(10, from: Rate(high, 10), to: Rate(high - 1, 10))
+  shares.book(10, from: Rate(low, 10), to: Rate(low + 1, 10))
+  shares.book(10, from: Rate(high, 10), to: Rate(high - 1, 10))
   expect shares.reserve(Rate(1, 2), now: 0) succeeds
 }
 
