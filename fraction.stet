@@ -4,10 +4,10 @@
 part proofs/fraction
 
 import big { Integer }
-import ./rate { Period, Rate }
-import ./ticks { Ticks, compares_in_ticks, tick_size, ticks, ticks_per_slot }
+import ./rate { Period }
+import ./ticks { Ticks, tick_size, ticks_per_slot }
 
-// So many slots in each of a period.
+// A period, and so many slots in each.
 pub type Term = MapEntry<Period, Integer>
 
 pub spec fn ticks_of(terms: [Term]) -> Int {
@@ -43,61 +43,17 @@ pub fn Fraction.is_negative(self) -> Bool {
   @numerator.compare(Integer.from_int(0)) < 0
 }
 
-pub fn Fraction.is_at_least(self, other: Fraction) -> Bool {
-  claim result == (@ticks() >= other.ticks())
-
-  proof compares_in_ticks(
-    @numerator.value(),
-    @denominator.value(),
-    @ticks(),
-    other.numerator.value(),
-    other.denominator.value(),
-    other.ticks(),
-    ticks_per_slot(),
-  )
-  @numerator.mul(other.denominator).compare(other.numerator.mul(@denominator)) >= 0
-}
-
-pub fn Fraction.minus(self, rate: Rate) -> Fraction {
-  claim result.ticks() == @ticks() - ticks(rate)
-
-  @add(Integer.from_int(-rate.slots), rate.period)
-}
-
-pub fn Fraction.plus_rate(self, rate: Rate) -> Fraction {
-  claim result.ticks() == @ticks() + ticks(rate)
-
-  @add(Integer.from_int(rate.slots), rate.period)
-}
-
-pub fn Fraction.plus_times(self, rate: Rate, times: Integer) -> Fraction {
-  claim result.ticks() == @ticks() + times.value() * ticks(rate)
-
-  @add(times.mul_int(rate.slots), rate.period)
-}
-
-// Adds whole workers, or takes them away if the count is negative. No factor can cancel.
-pub fn Fraction.plus_workers(self, count: Int) -> Fraction {
-  claim result.ticks() == @ticks() + count * ticks_per_slot()
-
-  Fraction {
-    numerator: @numerator.add(@denominator.mul_int(count)),
-    denominator: @denominator,
-    amount: proof_only(Ticks { count: @ticks() + count * ticks_per_slot() }),
-  }
-}
-
-// Adds so many slots in every period, and cancels what it can, so that tasks that have left don't
-// make it longer. Only a factor that the two denominators share can cancel (Knuth, TAOCP 4.5.1), so
-// this takes time in proportion to the fraction's length.
+// Adds so many slots in every period. It stays in lowest terms, so tasks that have left don't make
+// it longer. Only a factor of the period can cancel (Knuth, TAOCP 4.5.1), so this takes time in
+// proportion to the fraction's length.
 pub fn Fraction.add(self, slots: Integer, period: Period) -> Fraction {
   claim result.ticks() == @ticks() + slots.value() * tick_size(period)
 
-  (own_part, period_part, shared) = cancel(@denominator, period)
+  (own_part, period_part, _) = cancel(@denominator, period)
   total = @numerator.mul_int(period_part).add(own_part.mul(slots))
   spec unreduced = @numerator.value() * period + slots.value() * @denominator.value()
-  (numerator, shared_part, _) = cancel(total, shared)
-  denominator = own_part.mul_int(period_part * shared_part)
+  (numerator, period_left, _) = cancel(total, period)
+  denominator = own_part.mul_int(period_left)
   spec count = @ticks() + slots.value() * tick_size(period)
   proof cross_multiplies(
     numerator.value(),
@@ -218,8 +174,7 @@ fn cancel_long(a: Integer, b: Integer) -> (Integer, Integer) {
   (a, b)
 }
 
-// Divides both numbers by their greatest common divisor, and returns them, followed by that
-// divisor.
+// The same when one of them is an Int. It returns the divisor too.
 fn cancel(large: Integer, small: Int) -> (Integer, Int, Int) {
   require small > 0
   claim result.2 > 0 and result.1 > 0

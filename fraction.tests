@@ -1,8 +1,14 @@
-import ./rate { max_period }
+import ./rate { Rate, max_period }
 
 fn Fraction.shown(self) -> Text { "{@numerator}/{@denominator}" }
 
-fn Fraction.covers(self, rate: Rate) -> Bool { @is_at_least(Fraction(0).plus_rate(rate)) }
+fn Fraction.with_times(self, rate: Rate, times: Int) -> Fraction {
+  @add(Integer.from_int(times).mul_int(rate.slots), rate.period)
+}
+
+fn Fraction.minus(self, rate: Rate) -> Fraction { @with_times(rate, -1) }
+
+fn Fraction.covers(self, rate: Rate) -> Bool { not @minus(rate).is_negative() }
 
 fn left_of(workers: Size, rates: [Rate]) -> Fraction? {
   var spare = Fraction(workers)
@@ -20,12 +26,12 @@ test "rates can fill the workers to the brim, and no further" {
 test "a shortfall is exact too" {
   short = Fraction(1).minus(Rate(3, 4)).minus(Rate(2, 3))
   expect short.is_negative() and short.shown() == "-5/12"
-  expect short.plus_times(Rate(1, 6), Integer.from_int(4)).shown() == "1/4"
+  expect short.with_times(Rate(1, 6), 4).shown() == "1/4"
 }
 
 test "whole workers come and go in lowest terms" {
   (count, shown) = each((2, "9/4"), (0, "1/4"), (-1, "-3/4"))
-  expect Fraction(1).minus(Rate(3, 4)).plus_workers(count).shown() == shown
+  expect Fraction(1).minus(Rate(3, 4)).with_times(Rate(1, 1), count).shown() == shown
 }
 
 // Sylvester's sequence: each unit fraction leaves just 1/(the next number - 1).
@@ -40,7 +46,7 @@ test "a gap far too small for a float is still seen" {
 test "giving every rate back leaves no trace" (pairs: List<(Period, Period)>) {
   rates = pairs.map(((a, b)) => Rate(min(a, b), max(a, b)))
   var spare = left_of(rates.size, rates) else panic("there's a worker for each rate")
-  for rate in rates { spare = spare.plus_rate(rate) }
+  for rate in rates { spare = spare.with_times(rate, 1) }
   expect spare.shown() == "{rates.size}/1"
 }
 
@@ -54,4 +60,17 @@ test "many terms at once come to the same as one at a time" (
   at_once = sum.add_all(terms)
   for term in terms { sum = sum.add(term.value, term.key) }
   expect at_once.shown() == sum.shown()
+}
+
+test "a term that isn't in lowest terms leaves no factor behind" {
+  expect Fraction(1).minus(Rate(1, 3)).with_times(Rate(1, 14), 7).shown() == "7/6"
+}
+
+test "two long sums add up and compare exactly" (first: List<Period>, second: List<Period>) {
+  var a = Fraction(0), b = Fraction(0), both = Fraction(0)
+  for period in first { a = a.minus(Rate(1, period)) }
+  for period in second { b = b.minus(Rate(1, period)) }
+  for period in first + second { both = both.minus(Rate(1, period)) }
+  expect a.plus(b).reduced().shown() == both.shown()
+  expect a.min(both).shown() == both.shown() and both.min(b).shown() == both.shown()
 }

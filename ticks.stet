@@ -33,20 +33,6 @@ pub proof fn rates_compare_in_ticks(a: Rate, b: Rate) {
   claim a.is_below(b) == (ticks(a) < ticks(b))
 }
 
-// The fractions a/b and c/d compare as their ticks do.
-pub proof fn compares_in_ticks(
-  a: Int,
-  b: Int,
-  a_ticks: Int,
-  c: Int,
-  d: Int,
-  c_ticks: Int,
-  scale: Int,
-) {
-  require b > 0, d > 0, scale > 0, a * scale == a_ticks * b, c * scale == c_ticks * d
-  claim (a * d >= c * b) == (a_ticks >= c_ticks)
-}
-
 spec fn factorial(n: Int) -> Int {
   opaque
 
