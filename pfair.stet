@@ -220,6 +220,8 @@ pub fn Scheduler.change_rate(edit self, id: TaskId, rate: Rate) -> Int fails Cha
   task = @task(id) else fail :task_gone
   proof room_matches(self, id, rate)
   starts_at = @shares.slot_for_change(task, rate, @roster.now) else fail :no_room
+  prove (old self).has_room_to_change(task, rate, starts_at)
+  prove every slot: Int { @shares.unused_at(slot) == (old @shares).unused_at(slot) }
   proof if rate != task.rate { period_end_settles(task, @roster.now, starts_at) }
   change: RateChange? = if rate == task.rate { none } else { RateChange { rate, starts_at } }
   spec before = @books()

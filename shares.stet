@@ -153,22 +153,23 @@ pub fn Shares.slot_for_change(edit self, task: Task, rate: Rate, now: Size) -> I
   claim @is_like(old self)
   claim if result is some(start) {
     now <= start <= max_start
-      and @allows(task, rate, start, now)
+      and (old self).allows(task, rate, start, now)
       and (ticks(rate) >= ticks(task.rate) or start <= max_freed_at)
   }
 
   claim if rate == task.rate {
-    result == now or (result is none and not @allows(task, rate, now, now))
+    result == now or (result is none and not (old self).allows(task, rate, now, now))
   } else {
     (if result is some(start) { task.is_period_end(start) }) and every other in now..end_of_time {
-      if task.is_period_end(other) and @allows(task, rate, other, now) {
+      if task.is_period_end(other) and (old self).allows(task, rate, other, now) {
         result is some(start) and start <= other
       }
     }
   }
 
   fits_at = @first_slot_for_task(task, rate, now)
-  prove fits_at == now or every other in now..fits_at { not @allows(task, rate, other, now) }
+  prove fits_at == now
+    or every other in now..fits_at { not (old self).allows(task, rate, other, now) }
   if fits_at == end_of_time { return none }
   if rate == task.rate {
     return if fits_at == now { now } else { none }
