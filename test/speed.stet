@@ -47,7 +47,7 @@ fn timed<E>(title: Str, workers: Size, work: fn(edit Timed) fails E) fails E {
   Console.print("  {(Clock.monotonic() - timed.started).ms()} ms")
 }
 
-const least = 1_000_000_000_000_000_000
+const max_period = 1_000_000_000_000_000_000
 
 // A batch ends, the task that's left is given 4/5 of the worker, and a new batch takes the rest.
 fn add_while_raise_waits(edit timed: Timed, period: Int, batch: [Int]) {
@@ -58,7 +58,7 @@ fn add_while_raise_waits(edit timed: Timed, period: Int, batch: [Int]) {
   timed.change(kept, Rate(4, 5), starts_at: period)
   for _ in batch { _ = timed.add(Rate(1, 10 * batch.size)) }
   _ = timed.add(Rate(1, 10))
-  timed.refuse(Rate(1, least), fits_at: none)
+  timed.refuse(Rate(1, max_period), fits_at: none)
 }
 
 fn trade_among_many_periods(edit timed: Timed) {
@@ -82,7 +82,7 @@ fn trade_on_full_workers(edit timed: Timed) {
 
   for i, (giver, _) in pairs { timed.change(giver, low, starts_at: 100_000 + i) }
   for i, (_, taker) in pairs { timed.change(taker, high, starts_at: 100_000 + i) }
-  timed.refuse(Rate(1, least), fits_at: none)
+  timed.refuse(Rate(1, max_period), fits_at: none)
 }
 
 // If a slot is a millisecond, these are between a minute and a day.
@@ -111,7 +111,7 @@ fn free_many_at_once(edit timed: Timed) {
   timed.refuse(Rate(1, 1), fits_at: 200_000)
   timed.run(1)
   for rate in [Rate(1, 1), Rate(1, 2)] { _ = timed.add(rate) }
-  timed.refuse(Rate(1, least), fits_at: none)
+  timed.refuse(Rate(1, max_period), fits_at: none)
 }
 
 data Member { id: TaskId, rate: Rate }
@@ -169,7 +169,9 @@ fn swap_rates(edit timed: Timed, period_count: Size, is_full: Bool, order: Order
   if order is :backward { raises.reverse() }
   if order is :shuffled { rng.shuffle(edit raises) }
   for raise in raises { timed.change(raise.id, raise.rate) }
-  if is_full { timed.refuse(Rate(1, least), fits_at: none) }
+
+  // One such share may be held back, but no more is spare.
+  if is_full { timed.refuse(Rate(1, max_period / 2), fits_at: none) }
 }
 
 // A full worker's tasks leave, and its room is asked for again and again while it's held back.
@@ -206,9 +208,18 @@ fn settle_many_at_once(edit timed: Timed) {
   timed.run(100_001)
 }
 
+// Fills a worker, and has a share of it held back until the far future. Any other slot that's just
+// full is then in the middle of what's waiting, where it takes the most adding up.
+fn hold_distant_share(edit timed: Timed) {
+  id = timed.add(Rate(1, max_period))
+  timed.run(1)
+  _ = timed.add(Rate(max_period - 1, max_period))
+  timed.remove(id, free_at: max_period)
+}
+
 fn run_drawn_sets() {
   // Only a worker that's exactly full is let off for having thousands of periods.
-  for (count, is_full) in [(1, true), (30, true), (300, true), (25_000, false)] {
+  for (count, is_full) in [(1, true), (30, true), (1_000, true), (25_000, false)] {
     for order in Order.all {
       room = if is_full { "full" } else { "half full" }
       timed("swaps among {count} periods, {room}, {order.name}", 1, (edit timed) => {
@@ -217,7 +228,14 @@ fn run_drawn_sets() {
     }
   }
 
-  for count in [1, 30, 300] {
+  for count in [1, 30] {
+    timed("swaps among {count} periods, full, before a distant slot", 2, (edit timed) => {
+      hold_distant_share(edit timed)
+      swap_rates(edit timed, count, is_full: true, order: :after_each_cut)
+    })
+  }
+
+  for count in [1, 30, 1_000] {
     timed("refusals with {count} periods held back", 2, (edit timed) => {
       ask_for_held_room(edit timed, count)
     })

@@ -160,3 +160,30 @@ test "a raise can wait two of the longest periods" {
   expect scheduler.change_rate(b, Rate(1, 1)) == 2 * (longest - 1)
   expect scheduler.add(Rate(1, longest)) fails NoRoom { fits_at: none }
 }
+
+// Each pair of tasks takes 1/200 of the worker. They've all run, so a cut has to wait.
+fn full_of_long_periods() -> (Scheduler, List<TaskId>) {
+  var scheduler = Scheduler(1), ids = List<TaskId>()
+  for i in 0..400 {
+    part = 4_000_000_000_000_000 + i % 200
+    ids.push(scheduler.add(Rate(if i < 200 { 1 } else { part - 1 }, 200 * part)))
+    _ = scheduler.step()
+  }
+
+  (scheduler, ids)
+}
+
+test "an excess of 10^-34 is seen in a later slot, among hundreds of long periods" {
+  var (scheduler, ids) = full_of_long_periods()
+  period = 800_000_000_000_000_000
+  expect scheduler.add(Rate(1, 1_000_000_000_000_000_000)) fails NoRoom { fits_at: none }
+  expect scheduler.remove(ids[0]) == period
+  expect scheduler.add(Rate(1, period)) fails NoRoom { fits_at } and fits_at == period
+  expect scheduler.add(Rate(1, period - 200)) fails NoRoom { fits_at: none }
+
+  // The next share is a hair smaller than the first, and is freed 201 slots after it.
+  expect scheduler.remove(ids[1]) == period + 201
+  expect scheduler.add(Rate(1, period)) fails NoRoom { fits_at } and fits_at == period
+  expect scheduler.add(Rate(1, period - 200)) fails NoRoom { fits_at } and fits_at == period + 201
+  expect scheduler.add(Rate(2, period)) fails NoRoom { fits_at: none }
+}
