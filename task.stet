@@ -221,6 +221,10 @@ internal fn Task.record_run(edit self) {
   claim @is_one_run_past(old self)
 
   proof if @change is some(change) { lag_is_whole(self, change.starts_at) }
+
+  // It has run at most once in each slot before the release, so its count can't overflow.
+  prove @rate_since + @runs_at_rate <= @window.release
+
   @window = next_window(@rate, @rate_since, @runs_at_rate + 1, @change)
   @runs_at_rate += 1
 
