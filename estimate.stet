@@ -29,6 +29,8 @@ pub fn Estimate.of(slots: Int, period: Period) -> Estimate {
   lower = rest * half_scale / period
   low = upper.checked_mul(half_scale)?.checked_add(lower) else return Estimate.unknown(amount)
   error = Size(rest != 0)
+
+  // The two divisions make one long division, so `low` is the quotient rounded down.
   proof bounds_hold_in_ticks(slots, period, low, low + error)
   Estimate { low, error, amount }
 }

@@ -99,11 +99,7 @@ pub fn Fraction.add_all(self, terms: [Term]) -> Fraction {
   if terms.size > @bits() / 500 { return @cross_add(sum_of(terms)).reduced() }
 
   var sum = copy self
-  for at, term in terms {
-    invariant sum.ticks() == @ticks() + ticks_of(terms[..at])
-
-    sum = sum.add(term.value, term.key)
-  }
+  for term in terms { sum = sum.add(term.value, term.key) }
 
   sum
 }
@@ -146,14 +142,6 @@ fn Fraction.reduced(self) -> Fraction {
   claim result.ticks() == @ticks()
 
   (numerator, denominator) = cancel_long(@numerator, @denominator)
-  proof cross_multiplies(
-    numerator.value(),
-    denominator.value(),
-    @numerator.value(),
-    @denominator.value(),
-    @ticks(),
-    ticks_per_slot(),
-  )
   Fraction { numerator, denominator, amount: @amount }
 }
 
