@@ -1,7 +1,10 @@
 # Notes
 
 ## Open questions about the spec
-None.
+- Calls that are quick should stay so on workers that are exactly full, but adding tasks with thousands
+  of different periods should be quick too. Both can't hold for the first call that leaves a slot within a
+  hair of full, which has to make the exact sum that those adds put off. For now that one call pays: 0.3 s
+  for 100,000 periods, and seconds at worst. Is that acceptable?
 
 ## Rules that must always hold
 1. My task is never a whole slot behind its exact share, or a whole slot ahead of it, even if it joins

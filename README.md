@@ -132,37 +132,45 @@ last piece that it ran. Otherwise it's until that piece's deadline, or one slot 
 overlaps the next. At a rate near 0 or 1 that can be a whole period. Only the task's present rate
 counts, and the pieces that it has run at that rate.
 
-## What calls cost
-On average a step took about 0.5 µs with 21 tasks on 4 workers, and 4 µs with 105,000 on 8
-(test/scale.stet). Some calls take much longer:
-- A step handles every piece that's released and every share that's freed in its slot. Releasing
-  100,000 pieces at once took 6 ms, and freeing as many shares took 26 ms.
-- A refused `add` may go through all the shares that are held back, which took 27 ms for 100,000. So
-  wait for `fits_at`, and don't ask again in every slot.
-- Rates are added up exactly, which is slower if there are many long, unrelated periods. With 20,000
-  periods of 18 digits, an `add` averaged 0.2 ms, and with all those shares held back, a refusal took
-  3.5 s.
+Room is judged by estimates that know how far out they can be, and by exact fractions whenever those
+are too close to tell. The changes that are waiting and the shares that are held back are kept in a
+tree, so no call has to go through them one by one.
 
-While many changes wait:
-- A step only handles those that are due in its slot. Starting 100,000 at once took 5 ms.
-- `task`, `remove` and a cut don't go through them. Nor does an `add` or a raise that would fit now even
-  if every waiting raise had been made. With 100,000 waiting, each took under 2 µs.
-- Any other `add` or raise, accepted or not, may go through all the waiting changes and the shares that
-  are held back. So may a request that takes back some or all of a waiting cut. That took 58 ms for
-  100,000 changes, so the time to rebalance a full scheduler can grow with the square of their number.
-- But changes with the same slot, old rate and new rate count as one. When 100,000 tasks on full
-  workers traded rates at one slot, each raise took 1.5 µs.
-- Long, unrelated periods slow these too. With 5,000 changes from periods of 18 digits, a call that
-  didn't go through them took up to 1.3 ms, and one that did took 0.5 s.
+## What calls cost
+On average a step took about 0.5 µs with 21 tasks on 4 workers, and 4.5 µs with 105,000 on 8
+(test/scale.stet). A step handles all that's due in its slot. Releasing 100,000 pieces at once took 18 ms.
+Freeing as many shares, or starting as many changes, took up to 40 ms, even with as many different periods.
+
+With 100,000 tasks and as many changes or shares waiting, an `add` took under 1 µs, accepted or not. A
+`remove` or a `change_rate` took about 1 µs, or up to 10 µs when those slots were scattered over 86 million.
+None of that depends on how many periods there are, or on the order of the calls.
+
+**A call costs more if it would leave some slot within a hair of full,** as a task that just fits does, since
+the rates then have to be added up exactly. A hair is about 10^-27 of a worker for each rate that has been
+taken or freed since the scheduler was last empty. The cost depends on how many different periods there
+are. Here a cut and a raise that takes all its room were made among 50,000 tasks, leaving them just full:
+
+| Periods | Once all that's waiting has come | In an earlier slot, with periods of up to 10 digits | The same, with 18 digits |
+|-|-|-|-|
+| 30 | 10 µs | 60 µs | 0.1 ms |
+| 300 | 15 µs | 150 µs | 0.6 ms |
+| 1,000 | 17 µs | 450 µs | 3 ms |
+
+A slot that's just full before anything that's waiting has come is as quick as one after it all.
+
+**With thousands of different periods, such a call can take seconds.** The first one adds up every period
+that has come or gone since the last, and later ones reuse its sums:
+- Adding the task that just filled the workers took 70 ms with 20,000 periods of 18 digits, and 0.3 s with
+  100,000 of 12 digits.
+- A refusal whose task would just fit before the last held share is freed took 0.5 s with those 20,000
+  periods. With 100,000 unrelated periods of 8 digits it took 4.4 s, and 60 ms when it was asked again.
 
 `set_workers` does no work if the number is the same. Otherwise:
 - Raising it doesn't go through the tasks, changes or shares. Adding 8 workers to 105,000 tasks took
-  2 µs, and adding a million took 8 ms. A worker takes 8 bytes, which are kept for reuse when it goes.
-- Lowering it goes through every task that has run, which took 0.8 ms for 105,000. So let several
+  about 10 µs, and adding a million took 1 ms. A worker takes 8 bytes, which are kept for reuse when it goes.
+- Lowering it goes through every task that has run, which took 1 ms for 105,000. So let several
   workers go in one call.
 - A lower number is first judged as a new task is, and at the same cost, whether or not it's accepted.
-  When room was tight, that took 57 ms for 100,000 waiting changes, 30 ms for as many shares that were
-  held back, and 3.3 s for 20,000 shares with periods of 18 digits.
 
 ## How sure you can be
 **Proved,** for any rates, any number of workers, and any series of calls:
@@ -196,8 +204,9 @@ While many changes wait:
   back to that worker, unless the worker is given to a task that ran there more recently.
 - A new or displaced task gets a worker that's no other task's, if one is left. So if there have never
   been more tasks than workers, a task only moves when its worker has gone.
-- A refused `add`, `change_rate` or `set_workers` changes nothing. Adding, changing or removing a task
-  doesn't change another's progress or waiting change, and no id is given out twice.
+- A refused `add`, `change_rate` or `set_workers` changes no task, worker or held share, and no slot's
+  room. It only keeps the sums that it worked out. Adding, changing or removing a task doesn't change
+  another's progress or waiting change, and no id is given out twice.
 - `add`, `change_rate`, `remove`, `set_workers` and `step` always end. The package's own code can only
   panic in one place, and only once 2^56 slots or ids have been used.
 
@@ -206,14 +215,16 @@ maps and big integers, such as at a map's limit of 2^32 - 1 tasks. A negative nu
 refused: it panics in the code that passes it.
 
 `stet add` reports two calls of `panic`. One is for the limit of 2^56, and the other isn't in this
-package's source. It also reports two loops that may not end, since it doesn't read the proof that they do.
+package's source. It also reports a loop that may not end, since it doesn't read the proof that it does,
+and six guards. Those check the stack in recursive calls, which go about 120 deep at most.
 
 **Checked on every step too:** that no task has fallen a whole slot behind. It's proved that this
 check never fails.
 
 **Only tested:** that a rate and the spare time are kept in lowest terms, which `RateError` a bad
-rate gets, which of several equally good workers a task gets, and that an emptied scheduler gives all
-the same answers as a new one. Speed is only measured.
+rate gets, the words of a refusal, which of several equally good workers a task gets, and that an emptied
+scheduler gives all the same answers as a new one. So is speed: test/speed.stet adds, changes and removes
+up to 100,000 tasks in various orders, and fails if a run takes 10 s or a step takes half a second.
 
 The tests also run every set that fills 1 to 3 workers with a common period of up to 9, random full
 sets, and sets that miss a deadline without a tie-breaker or with a share that's freed too soon.
