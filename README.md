@@ -121,6 +121,7 @@ Nothing is booked for that slot, so ask again then.
 ## How it works
 A task's work is cut into pieces of one slot. Each has a window, from the first slot in which running
 it wouldn't put the task a whole slot ahead, to the deadline at which it would be a whole slot behind.
+A piece never runs before its window, even if a worker is idle.
 The PD2 rule runs the released pieces with the earliest deadlines. On a tie it prefers a window that
 overlaps the next one. If both do, it prefers the later *group deadline*, which is how far a delay would
 ripple through a task whose rate is 1/2 or more: if it ran the piece in its last slot, and then ran in
