@@ -31,6 +31,12 @@ pub fn Gain.taking(rate: Rate) -> Gain {
   Gain(-rate.slots, rate.period)
 }
 
+pub fn Gain.is_loss(self) -> Bool {
+  claim result == (@ticks() < 0)
+
+  @slots.sign() < 0
+}
+
 pub fn Gain.plus(self, other: Gain) -> Gain {
   proved require other.period == @period
   claim result.ticks() == @ticks() + other.ticks()

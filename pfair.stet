@@ -8,6 +8,7 @@ must only panic explicitly
 part proofs/pfair
 
 import sorted { Entry }
+import ./gain { Gain }
 import ./optimality {
   Books, changes_stay_on_track, departure_stays_on_track, few_are_due, join_stays_on_track,
   slot_stays_on_track,
@@ -90,14 +91,9 @@ spec fn Scheduler.is_like(self, other: Scheduler) -> Bool {
     and @shares.is_like(other.shares)
 }
 
-// Whether one more task, from this slot on, would overbook no slot.
-spec fn Scheduler.has_room_from(self, start: Int, rate: Rate) -> Bool {
-  every slot in start..end_of_time { @booked_at(slot) + ticks(rate) <= @capacity() }
-}
-
-// Whether so many workers would be enough for every slot from this one on.
-spec fn Scheduler.fits_workers_from(self, start: Int, workers: Int) -> Bool {
-  every slot in start..end_of_time { @booked_at(slot) <= workers * ticks_per_slot() }
+// Whether every slot from this one on has room for so many more ticks.
+spec fn Scheduler.has_room_from(self, start: Int, wanted: Int) -> Bool {
+  every slot in start..end_of_time { @booked_at(slot) + wanted <= @capacity() }
 }
 
 // Whether it would overbook no slot if a task kept its present rate until `start`, and had this one
@@ -149,10 +145,10 @@ pub fn Scheduler.add(edit self, rate: Rate) -> TaskId fails NoRoom {
 
   // A task is accepted exactly when it overbooks no slot, and a refusal says from which slot it
   // wouldn't.
-  claim succeeds == (old self).has_room_from(old @roster.now, rate)
+  claim succeeds == (old self).has_room_from(@now(), ticks(rate))
   claim if fails NoRoom { fits_at } {
     every slot in @now()..end_of_time {
-      @has_room_from(slot, rate) == (fits_at is some(first) and slot >= first)
+      @has_room_from(slot, ticks(rate)) == (fits_at is some(first) and slot >= first)
     }
   }
 
@@ -160,7 +156,7 @@ pub fn Scheduler.add(edit self, rate: Rate) -> TaskId fails NoRoom {
 
   spec before = @books()
   proof books_are_sound(self)
-  @shares.reserve(rate, @roster.now)
+  @shares.adjust_spare(Gain.taking(rate), @roster.now)
   id = @roster.add(rate)
   proof join_stays_on_track(@books(), before, id, @roster.tasks[id])
   id
@@ -310,13 +306,14 @@ pub fn Scheduler.set_workers(edit self, workers: Size) fails NoRoom {
   claim if workers == (old self).workers() { identical(self, old self) }
   claim identical(@roster, old @roster) and identical(@shares.held_back, old @shares.held_back)
 
-  // It's accepted exactly when it overbooks no slot, and a refusal says from which slot it
-  // wouldn't.
+  // It's accepted exactly when every slot can spare the time that would be lost, and a refusal says
+  // from which slot they could.
+  spec lost = ((old self).workers() - workers) * ticks_per_slot()
   claim if workers >= (old self).workers() { succeeds }
-  claim succeeds == (old self).fits_workers_from(@now(), workers)
+  claim succeeds == (old self).has_room_from(@now(), lost)
   claim if fails NoRoom { fits_at } {
     every slot in @now()..end_of_time {
-      @fits_workers_from(slot, workers) == (fits_at is some(first) and slot >= first)
+      @has_room_from(slot, lost) == (fits_at is some(first) and slot >= first)
     }
   }
 
@@ -334,7 +331,7 @@ pub fn Scheduler.set_workers(edit self, workers: Size) fails NoRoom {
 
   if workers == @workers() { return }
 
-  @shares.add_workers(workers - @workers(), @roster.now)
+  @shares.adjust_spare(Gain.of_workers(workers - @workers()), @roster.now)
   @seating.set_workers(workers)
 }
 

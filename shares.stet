@@ -58,8 +58,9 @@ pub spec fn total_at(held: [Held], slot: Int) -> Int {
   held.sum(entry => if entry.key.0 > slot { ticks(entry.value) } else { 0 })
 }
 
-pub spec fn Shares.has_room_from(self, start: Int, rate: Rate) -> Bool {
-  every slot in start..end_of_time { @spare_at(slot) >= ticks(rate) }
+// Whether every slot from this one on has room for so many more ticks.
+pub spec fn Shares.has_room_from(self, start: Int, wanted: Int) -> Bool {
+  every slot in start..end_of_time { @spare_at(slot) >= wanted }
 }
 
 // The ticks of a slot that the other tasks leave for this one.
@@ -81,14 +82,6 @@ pub spec fn Shares.frees_in_time(self, task: Task) -> Bool {
   }
 }
 
-// Whether `first` is the earliest slot in `start..=end` from which so many ticks stay spare until
-// `end`.
-pub spec fn Shares.is_first_with_room(self, first: Int, wanted: Int, start: Int, end: Int) -> Bool {
-  start <= first <= end
-    and (first == start or @spare_at(first - 1) < wanted)
-    and every slot in first..end { @spare_at(slot) >= wanted }
-}
-
 pub fn Shares.new(workers: Size) -> Shares {
   claim every slot: Int { result.unused_at(slot) == workers * ticks_per_slot() }
   claim result.held_back.entries().size == 0
@@ -96,60 +89,38 @@ pub fn Shares.new(workers: Size) -> Shares {
   Shares { timeline: Timeline(workers), held_back: SortedMap.new() }
 }
 
-// Takes a rate out of every slot from now on.
-pub fn Shares.reserve(edit self, rate: Rate, now: Size) fails NoRoom {
-  claim succeeds == (old self).has_room_from(now, rate)
+// Adds a gain to every slot from now on. It fails if that's a loss that would overbook one.
+pub fn Shares.adjust_spare(edit self, gain: Gain, now: Size) fails NoRoom {
+  spec wanted = -gain.ticks()
+  claim succeeds == (wanted <= 0 or (old self).has_room_from(now, wanted))
   claim if succeeds {
     identical(@held_back, old @held_back)
-      and every slot: Int { @unused_at(slot) == (old self).unused_at(slot) - ticks(rate) }
+      and every slot: Int { @unused_at(slot) == (old self).unused_at(slot) - wanted }
   } else {
     @is_like(old self)
   }
 
   claim if fails NoRoom { fits_at } {
-    @is_first_with_room(fits_at else end_of_time, ticks(rate), now, end_of_time)
-      and fits_at != end_of_time
+    every slot in now..end_of_time {
+      @has_room_from(slot, wanted) == (fits_at is some(first) and slot >= first)
+    }
   }
 
-  loss = Gain.taking(rate)
-  @check_room(loss, now)
-  @timeline.add(loss)
-}
+  claim if fails NoRoom { fits_at: some(first) } { now < first < end_of_time }
 
-// Adds workers to every slot from now on, or takes them away if the count is negative.
-pub fn Shares.add_workers(edit self, count: Int, now: Size) fails NoRoom {
-  spec gain = count * ticks_per_slot()
-  claim succeeds == (count >= 0 or (old self).is_first_with_room(now, -gain, now, end_of_time))
-  claim if succeeds {
-    identical(@held_back, old @held_back)
-      and every slot: Int { @unused_at(slot) == (old self).unused_at(slot) + gain }
-  } else {
-    @is_like(old self)
+  if gain.is_loss() {
+    fits_at = @timeline.first_slot_with_room([gain], now, end_of_time)
+    if fits_at != now { fail NoRoom { fits_at } }
   }
 
-  claim if fails NoRoom { fits_at } {
-    @is_first_with_room(fits_at else end_of_time, -gain, now, end_of_time)
-      and fits_at != end_of_time
-  }
-
-  workers = Gain.of_workers(count)
-  if count < 0 { @check_room(workers, now) }
-  @timeline.add(workers)
-}
-
-// Fails if this loss would overbook a slot, now or later.
-fn Shares.check_room(edit self, loss: Gain, now: Size) fails NoRoom {
-  first = @timeline.first_slot_with_room([loss], now, end_of_time)
-  if first > now {
-    fail NoRoom { fits_at: if first < end_of_time { first } else { none } }
-  }
+  @timeline.add(gain)
 }
 
 // Returns the slot from which a task could have this rate, or none if there isn't one. The change
 // that it already has waiting is left out of account.
 pub fn Shares.slot_for_change(edit self, task: Task, rate: Rate, now: Size) -> Int? {
   proved require task.rate_since <= now and not task.has_change_due(now) and @frees_in_time(task)
-  proved require every slot in now..end_of_time { @spare_at(slot) >= 0 }
+  proved require @has_room_from(now, 0)
   claim @is_like(old self)
   claim if result is some(start) {
     now <= start <= max_start
@@ -167,10 +138,9 @@ pub fn Shares.slot_for_change(edit self, task: Task, rate: Rate, now: Size) -> I
     }
   }
 
-  fits_at = @first_slot_for_task(task, rate, now)
+  fits_at = try @first_slot_for_task(task, rate, now)
   prove fits_at == now
     or every other in now..fits_at { not (old self).allows(task, rate, other, now) }
-  if fits_at == end_of_time { return none }
   if rate == task.rate {
     return if fits_at == now { now } else { none }
   }
@@ -185,8 +155,8 @@ pub fn Shares.slot_for_change(edit self, task: Task, rate: Rate, now: Size) -> I
   // It keeps its present rate until then, and may have promised that room to another task.
   if task.change is some(cut) and cut.starts_at < start {
     regained_at = @first_slot_for_swap(cut.rate, task.rate, cut.starts_at, start)
-    if regained_at > cut.starts_at {
-      prove @room_for(task, regained_at - 1) < ticks(task.rate)
+    if regained_at != cut.starts_at {
+      prove @room_for(task, (regained_at else start) - 1) < ticks(task.rate)
       return none
     }
   }
@@ -194,25 +164,38 @@ pub fn Shares.slot_for_change(edit self, task: Task, rate: Rate, now: Size) -> I
   start
 }
 
-// Returns the first slot from which the other tasks leave room for this one to have this rate.
-fn Shares.first_slot_for_task(edit self, task: Task, rate: Rate, now: Size) -> Int {
-  proved require not task.has_change_due(now)
-  proved require every slot in now..end_of_time { @spare_at(slot) >= 0 }
+// Returns the first slot from which the other tasks leave room for this one to have this rate, or
+// none if they never do.
+fn Shares.first_slot_for_task(edit self, task: Task, rate: Rate, now: Size) -> Int? {
+  proved require not task.has_change_due(now) and @has_room_from(now, 0)
   claim @is_like(old self)
-  claim result == now or (result > now and @room_for(task, result - 1) < ticks(rate))
-  claim every slot in result..end_of_time { @room_for(task, slot) >= ticks(rate) }
+  claim if result is some(first) {
+    now <= first < end_of_time
+      and (first == now or @room_for(task, first - 1) < ticks(rate))
+      and every slot in first..end_of_time { @room_for(task, slot) >= ticks(rate) }
+  } else {
+    @room_for(task, end_of_time - 1) < ticks(rate)
+  }
 
   change = task.change else return @first_slot_for_swap(task.rate, rate, now, end_of_time)
-  first = @first_slot_for_swap(change.rate, rate, change.starts_at, end_of_time)
-  if first > change.starts_at { first } else { @first_slot_for_swap(task.rate, rate, now, first) }
+  first = try @first_slot_for_swap(change.rate, rate, change.starts_at, end_of_time)
+  if first > change.starts_at { return first }
+  @first_slot_for_swap(task.rate, rate, now, first) else first
 }
 
-// Returns the first slot in `start..=end` from which one rate in place of another would overbook no
-// slot before `end`.
-fn Shares.first_slot_for_swap(edit self, booked: Rate, wanted: Rate, start: Int, end: Int) -> Int {
-  proved require start <= end and every slot in start..end { @spare_at(slot) >= 0 }
+// Returns the first slot in `start..end` from which one rate in place of another would overbook no
+// slot before `end`, or none if there isn't one.
+fn Shares.first_slot_for_swap(edit self, booked: Rate, wanted: Rate, start: Int, end: Int) -> Int? {
+  spec extra = ticks(wanted) - ticks(booked)
+  proved require start < end and @has_room_from(start, 0)
   claim @is_like(old self)
-  claim @is_first_with_room(result, ticks(wanted) - ticks(booked), start, end)
+  claim if result is some(first) {
+    start <= first < end
+      and (first == start or @spare_at(first - 1) < extra)
+      and every slot in first..end { @spare_at(slot) >= extra }
+  } else {
+    @spare_at(end - 1) < extra
+  }
 
   if not booked.is_below(wanted) { return start }
   @timeline.first_slot_with_room([Gain.freeing(booked), Gain.taking(wanted)], start, end)

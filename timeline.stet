@@ -48,21 +48,26 @@ pub fn Timeline.settle_due(edit self, now: Int) {
   @waiting.settle_due(now, edit @present)
 }
 
-// Returns the first slot in `start..=end` from which the trial's gains would overbook no slot
-// before `end`. It changes no amount, but keeps the exact sums that it needed.
-pub fn Timeline.first_slot_with_room(edit self, trial: [Gain], start: Int, end: Int) -> Int {
+// Returns the first slot in `start..end` from which the trial's gains would overbook no slot before
+// `end`, or none if there isn't one. It changes no amount, but keeps the exact sums that it needed.
+pub fn Timeline.first_slot_with_room(edit self, trial: [Gain], start: Int, end: Int) -> Int? {
   spec gained = trial.sum(gain => gain.ticks())
-  proved require start <= end
+  proved require start < end
   claim every slot: Int { @spare_at(slot) == (old self).spare_at(slot) }
-  claim start <= result <= end and (result == start or @spare_at(result - 1) + gained < 0)
-  claim every slot in result..end { @spare_at(slot) + gained >= 0 }
+  claim if result is some(first) {
+    start <= first < end
+      and (first == start or @spare_at(first - 1) + gained < 0)
+      and every slot in first..end { @spare_at(slot) + gained >= 0 }
+  } else {
+    @spare_at(end - 1) + gained < 0
+  }
 
   // It looks at the slots after the last gain, then between the gains, and then before the first.
   (first_gain, last_gain) = @waiting.span() else (end, end)
   (early, late) = (first_gain.clamp(start, end), last_gain.clamp(start, end))
-  if late < end and @eventual.is_negative_with(trial) { return end }
+  if late < end and @eventual.is_negative_with(trial) { return none }
 
-  first = @waiting.first_slot_with_room(edit @present, trial, early, late)
-  if first > early { return first }
-  if start < early and @present.is_negative_with(trial) { early } else { start }
+  var first = @waiting.first_slot_with_room(edit @present, trial, early, late)
+  if first == early and start < early and not @present.is_negative_with(trial) { first = start }
+  if first < end { first } else { none }
 }

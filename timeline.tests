@@ -10,7 +10,7 @@ fn timeline_with_dip() -> Timeline {
 }
 
 // Returns the first slot from 0 with room for a rate, and then the same for about 10^-36 more.
-fn room_from(slots: Int, period: Int, end: Int) -> (Int, Int) {
+fn room_from(slots: Int, period: Int, end: Int) -> (Int?, Int?) {
   var timeline = timeline_with_dip()
   loss = Gain.taking(Rate(slots, period))
   greater = [loss, Gain.freeing(Rate(1, max_period)), Gain.taking(Rate(1, max_period - 1))]
@@ -18,11 +18,11 @@ fn room_from(slots: Int, period: Int, end: Int) -> (Int, Int) {
 }
 
 test room_from {
-  1, 3, 4   => (0, 4)     // It just fits before the first gain.
-  1, 5, 100 => (0, 10)    // Between the gains.
-  3, 7, 100 => (10, 100)  // After the last.
-  1, 2, 100 => (100, 100)
-  1, 6, 100 => (0, 0)
+  1, 3, 4   => (some(0), none)      // It just fits before the first gain.
+  1, 5, 100 => (some(0), some(10))  // Between the gains.
+  3, 7, 100 => (some(10), none)     // After the last.
+  1, 2, 100 => (none, none)
+  1, 6, 100 => (some(0), some(0))
 }
 
 test "the room that's left is the same once the gains have come" {

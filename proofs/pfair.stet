@@ -17,7 +17,7 @@ proof fn room_matches(scheduler: Scheduler, id: TaskId, rate: Rate) {
 
   spec task = scheduler.roster.tasks[id]
   spec shares = scheduler.shares
-  claim every slot in scheduler.now()..end_of_time { shares.spare_at(slot) >= 0 }
+  claim shares.has_room_from(scheduler.now(), 0)
   claim every start: Int {
     shares.allows(task, rate, start, scheduler.now())
       == scheduler.has_room_to_change(task, rate, start)
