@@ -43,7 +43,7 @@ proof fn bounds_hold_in_ticks(slots: Int, period: Period, low: Int, high: Int) {
   prove low * period * size <= slots * scale * size <= high * period * size
 }
 
-fn Estimate.unknown(amount: ProofOnly<Ticks>) -> Estimate {
+pub fn Estimate.unknown(amount: ProofOnly<Ticks>) -> Estimate {
   Estimate { low: 0, error: none, amount }
 }
 

@@ -1,9 +1,9 @@
-import ./rate { Rate, max_period }
+import ./rate { Period, Rate, max_period }
 
 fn Fraction.shown(self) -> Text { "{@numerator}/{@denominator}" }
 
 fn Fraction.with_times(self, rate: Rate, times: Int) -> Fraction {
-  @add(Integer.from_int(times).mul_int(rate.slots), rate.period)
+  @plus_gain_reduced(Gain(times * rate.slots, rate.period))
 }
 
 fn Fraction.minus(self, rate: Rate) -> Fraction { @with_times(rate, -1) }
@@ -11,9 +11,9 @@ fn Fraction.minus(self, rate: Rate) -> Fraction { @with_times(rate, -1) }
 fn Fraction.covers(self, rate: Rate) -> Bool { not @minus(rate).is_negative() }
 
 fn left_of(workers: Size, rates: [Rate]) -> Fraction? {
-  var spare = Fraction(workers)
-  for rate in rates { spare = spare.minus(rate) }
-  if spare.is_negative() { none } else { spare }
+  var left = Fraction(workers)
+  for rate in rates { left = left.minus(rate) }
+  if left.is_negative() { none } else { left }
 }
 
 test "rates can fill the workers to the brim, and no further" {
@@ -37,32 +37,32 @@ test "whole workers come and go in lowest terms" {
 // Sylvester's sequence: each unit fraction leaves just 1/(the next number - 1).
 test "a gap far too small for a float is still seen" {
   rates = [2, 3, 7, 43, 1807, 3_263_443].map(period => Rate(1, period))
-  spare = left_of(1, rates) else panic("they add up to less than 1")
-  expect spare.covers(Rate(1, 10_650_056_950_806))
-  expect not spare.covers(Rate(1, 10_650_056_950_805))
-  expect spare.minus(Rate(1, 10_650_056_950_807)).shown() == "1/113423713055421844361000442"
+  left = left_of(1, rates) else panic("they add up to less than 1")
+  expect left.covers(Rate(1, 10_650_056_950_806))
+  expect not left.covers(Rate(1, 10_650_056_950_805))
+  expect left.minus(Rate(1, 10_650_056_950_807)).shown() == "1/113423713055421844361000442"
 }
 
 test "giving every rate back leaves no trace" (pairs: List<(Period, Period)>) {
   rates = pairs.map(((a, b)) => Rate(min(a, b), max(a, b)))
-  var spare = left_of(rates.size, rates) else panic("there's a worker for each rate")
-  for rate in rates { spare = spare.with_times(rate, 1) }
-  expect spare.shown() == "{rates.size}/1"
+  var left = left_of(rates.size, rates) else panic("there's a worker for each rate")
+  for rate in rates { left = left.with_times(rate, 1) }
+  expect left.shown() == "{rates.size}/1"
 }
 
-test "many terms at once come to the same as one at a time" (
+test "many gains at once come to the same as one at a time" (
   start: List<Period>,
   more: List<Period>,
 ) {
   var sum = Fraction(0)
-  for period in start { sum = sum.add(Integer.from_int(-1), period) }
-  terms = more.map(period => Term { key: period, value: Integer.from_int(1) })
-  at_once = sum.add_all(terms)
-  for term in terms { sum = sum.add(term.value, term.key) }
+  for period in start { sum = sum.plus_gain_reduced(Gain(-1, period)) }
+  gains = more.map(period => Gain(1, period))
+  at_once = sum.plus_gains_reduced(gains)
+  for gain in gains { sum = sum.plus_gain_reduced(gain) }
   expect at_once.shown() == sum.shown()
 }
 
-test "a term that isn't in lowest terms leaves no factor behind" {
+test "a gain that isn't in lowest terms leaves no factor behind" {
   expect Fraction(1).minus(Rate(1, 3)).with_times(Rate(1, 14), 7).shown() == "7/6"
 }
 
@@ -71,6 +71,6 @@ test "two long sums add up and compare exactly" (first: List<Period>, second: Li
   for period in first { a = a.minus(Rate(1, period)) }
   for period in second { b = b.minus(Rate(1, period)) }
   for period in first + second { both = both.minus(Rate(1, period)) }
-  expect a.plus(b).reduced().shown() == both.shown()
+  expect a.plus_fraction(b).reduced().shown() == both.shown()
   expect a.min(both).shown() == both.shown() and both.min(b).shown() == both.shown()
 }

@@ -3,7 +3,7 @@
 import big { Integer }
 import ./estimate { Estimate }
 import ./rate { Period, Rate }
-import ./ticks { tick_size, ticks, ticks_per_slot }
+import ./ticks { Ticks, tick_size, ticks, ticks_per_slot }
 
 // So many more slots in every period, or fewer if it's negative.
 pub type Gain {
@@ -15,8 +15,16 @@ pub type Gain {
 
 pub spec fn Gain.ticks(self) -> Int { @estimate.ticks() }
 
-fn Gain.new(slots: Int, period: Period) -> Gain {
+pub fn Gain.new(slots: Int, period: Period) -> Gain {
   Gain { slots: Integer.from_int(slots), period, estimate: Estimate.of(slots, period) }
+}
+
+// For a gain that will only be added exactly.
+pub fn Gain.without_estimate(take slots: Integer, period: Period) -> Gain {
+  claim result.ticks() == slots.value() * tick_size(period)
+
+  estimate = Estimate.unknown(proof_only(Ticks { count: slots.value() * tick_size(period) }))
+  Gain { slots, period, estimate }
 }
 
 pub fn Gain.freeing(rate: Rate) -> Gain {

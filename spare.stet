@@ -1,21 +1,26 @@
 // The part of the workers' time that nobody holds. Adding to a long fraction is slow, so that's put
-// off until the estimate won't do. By then many of the terms may have cancelled out.
+// off until the estimate won't do. By then many of the gains may have cancelled out.
 
 import big { Integer }
 import ./estimate { Estimate }
-import ./fraction { Fraction, ticks_of }
+import ./fraction { Fraction }
 import ./gain { Gain }
 import ./rate { Period }
-import ./ticks { ticks_per_slot }
+import ./ticks { tick_size, ticks_per_slot }
 
 pub type Spare {
   estimate: Estimate,
   summed: Fraction,
 
-  // The slots in each period that are yet to be added to that.
+  // The gains that are yet to be added to that, as the slots in each period. Keeping their
+  // estimates too would make the map larger, and adding a task slower.
   put_off: Map<Period, Integer>,
 }
   claim @estimate.ticks() == @summed.ticks() + ticks_of(@put_off.entry_list())
+
+spec fn ticks_of(put_off: [MapEntry<Period, Integer>]) -> Int {
+  put_off.sum(entry => entry.value.value() * tick_size(entry.key))
+}
 
 pub spec fn Spare.ticks(self) -> Int { @estimate.ticks() }
 
@@ -30,12 +35,14 @@ pub fn Spare.add(edit self, gain: Gain) {
 
   @estimate = @estimate.plus(gain.estimate)
   if @summed.is_short() {
-    @summed = @summed.add(gain.slots, gain.period)
+    @summed = @summed.plus_gain_reduced(gain)
     return
   }
 
   earlier = @put_off.swap_remove(gain.period) else Integer.from_int(0)
   slots = earlier.add(gain.slots)
+  spec size = tick_size(gain.period)
+  prove slots.value() * size == earlier.value() * size + gain.ticks()
   if not slots.is_zero() { @put_off[gain.period] = slots }
 }
 
@@ -53,10 +60,11 @@ pub fn Spare.exact_with(edit self, trial: [Gain]) -> Fraction {
   claim @ticks() == (old self).ticks()
   claim result.ticks() == @ticks() + trial.sum(gain => gain.ticks())
 
-  @summed = @summed.add_all(@put_off.entry_list())
+  gains = @put_off.map((period, slots) => Gain.without_estimate(slots, period))
+  @summed = @summed.plus_gains_reduced(gains)
   @put_off = Map()
   var left = copy @summed
-  for gain in trial { left = left.add(gain.slots, gain.period) }
+  for gain in trial { left = left.plus_gain_reduced(gain) }
   left
 }
 

@@ -168,14 +168,14 @@ fn Node.find_room(edit self, spare: Fraction, start: Int, end: Int) -> Int {
   decreases @leaves()
 
   if start == end { return start }
-  if @last.0 < end and not spare.plus(@exact_lowest()).is_negative() { return start }
+  if @last.0 < end and not spare.plus_fraction(@exact_lowest()).is_negative() { return start }
   if @first.0 == @last.0 { return end }
 
   :fork(left, right) = edit @parts else never
   middle = right.first.0.clamp(start, end)
   if middle < end {
     // allow(deep-input): no path is longer than a key has bits.
-    first = right.find_room(spare.plus(left.exact_total()), middle, end)
+    first = right.find_room(spare.plus_fraction(left.exact_total()), middle, end)
     if first > middle { return first }
   }
 
@@ -188,8 +188,8 @@ fn Node.exact_total(edit self) -> Fraction {
   if @known_total is some(known) { return known.value }
 
   total = match edit @parts {
-    :leaf(gain) => Fraction(0).add(gain.slots, gain.period)
-    :fork(left, right) => left.exact_total().plus(right.exact_total())
+    :leaf(gain) => Fraction.of(gain)
+    :fork(left, right) => left.exact_total().plus_fraction(right.exact_total())
   }
 
   @known_total = Box.of(total)
@@ -205,9 +205,9 @@ fn Node.exact_lowest(edit self) -> Fraction {
 
   :fork(left, right) = edit @parts else never
   lowest = match left.total.plus(right.lowest).is_below(left.lowest) {
-    some(true) => left.exact_total().plus(right.exact_lowest())
+    some(true) => left.exact_total().plus_fraction(right.exact_lowest())
     some(false) => left.exact_lowest()
-    none => left.exact_lowest().min(left.exact_total().plus(right.exact_lowest()))
+    none => left.exact_lowest().min(left.exact_total().plus_fraction(right.exact_lowest()))
   }
 
   @known_lowest = Box.of(lowest)
