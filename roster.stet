@@ -8,14 +8,14 @@ import ./task { Rank, RateChange, Task, TaskId, are_distinct, out_of_numbers, st
 import ./ticks { ticks }
 import ./window { max_count, max_freed_at }
 
-// Each task is either waiting or ready, so a slot never has to look at all the tasks.
+// Each task is either upcoming or ready, so a slot never has to look at all the tasks.
 pub type Roster {
   pub readonly now: Size = 0,
   pub readonly tasks: Map<TaskId, Task> = Map(),
   pub readonly next_id: TaskId = TaskId.first(),
 
-  // By the release of the task's next piece.
-  waiting: SortedMap<(Int, TaskId), ()> = SortedMap.new(),
+  // The tasks that aren't ready yet, by the release of their next piece.
+  upcoming: SortedMap<(Int, TaskId), ()> = SortedMap.new(),
 
   // The tasks whose next piece has been released.
   ready: SortedMap<Rank, ()> = SortedMap.new(),
@@ -23,12 +23,12 @@ pub type Roster {
   // The tasks that have a change of rate waiting, by its slot.
   changing: SortedMap<(Int, TaskId), ()> = SortedMap.new(),
 }
-  claim @waiting.is_valid() and @ready.is_valid() and @changing.is_valid()
+  claim @upcoming.is_valid() and @ready.is_valid() and @changing.is_valid()
   claim every id, _ in @tasks { id < @next_id }
   claim every id, task in @tasks {
-    @waiting.has((task.window.release, id)) != @ready.has(Rank.of(id, task.window))
+    @upcoming.has((task.window.release, id)) != @ready.has(Rank.of(id, task.window))
   }
-  claim every entry in @waiting.entries() {
+  claim every entry in @upcoming.entries() {
     @tasks.get(entry.key.1) is some(task) and task.window.release == entry.key.0
   }
   claim every entry in @ready.entries() {
@@ -95,7 +95,7 @@ pub fn Roster.add(edit self, rate: Rate) -> TaskId {
   task = Task(rate, @now)
   @next_id = id.next()
   @tasks[id] = task
-  _ = @waiting.put((task.window.release, id), ())
+  _ = @upcoming.put((task.window.release, id), ())
   id
 }
 
@@ -106,7 +106,7 @@ pub fn Roster.remove(edit self, id: TaskId) -> Task? {
   claim if (old self).is_even() { @is_even() }
 
   task = try @tasks.swap_remove(id)
-  _ = @waiting.remove((task.window.release, id))
+  _ = @upcoming.remove((task.window.release, id))
   _ = @ready.remove(Rank.of(id, task.window))
   if task.change is some(change) { _ = @changing.remove((change.starts_at, id)) }
   task
@@ -135,7 +135,7 @@ pub fn Roster.set_change(edit self, id: TaskId, change: RateChange?) {
   if task.change is some(dropped) { _ = @changing.remove((dropped.starts_at, id)) }
   task.wait_for(change)
   if change is some(booked) { _ = @changing.put((booked.starts_at, id), ()) }
-  _ = @waiting.put((task.window.release, id), ())
+  _ = @upcoming.put((task.window.release, id), ())
 }
 
 // Gives their new rates to the tasks whose changes are due.
@@ -181,7 +181,7 @@ pub fn Roster.run_slot(edit self, workers: Size) -> List<TaskId> {
   // tests.
   if @ready.first() is some(entry) and entry.key.deadline <= @now { never }
 
-  // A task that sat out is either still waiting, or due no sooner than the one just checked.
+  // A task that sat out is either still upcoming, or due no sooner than the one just checked.
   prove every id, task in old @tasks { picks.has(id) or @now < task.window.deadline }
   prove every id, task in @tasks {
     if (old @tasks)[id].is_even_at(old @now) { task.is_even_at(@now) }
@@ -198,11 +198,11 @@ fn Roster.release_pieces(edit self) {
     if task.window.release <= @now { @ready.has(Rank.of(id, task.window)) }
   }
 
-  while @waiting.first() is some(entry) and entry.key.0 <= @now {
+  while @upcoming.first() is some(entry) and entry.key.0 <= @now {
     invariant identical(@tasks, old @tasks) and @now == old @now
-    decreases @waiting.size
+    decreases @upcoming.size
 
-    released = @waiting.pop_first() else never
+    released = @upcoming.pop_first() else never
     id = released.key.1
     _ = @ready.put(Rank.of(id, @tasks[id].window), ())
   }
@@ -227,7 +227,7 @@ fn Roster.run_most_urgent(edit self, workers: Size) -> List<TaskId> {
   picks
 }
 
-// A task that runs goes back to waiting even if its next piece has already been released, which is
+// A task that runs is upcoming again even if its next piece has already been released, which is
 // what keeps it from being picked twice.
 fn Roster.run_first(edit self) -> TaskId? {
   proved require @now < max_count and @has_no_change_due()
@@ -252,7 +252,7 @@ fn Roster.run_first(edit self) -> TaskId? {
   id = first.key.id
   edit task = @tasks[id]
   task.record_run()
-  _ = @waiting.put((task.window.release, id), ())
+  _ = @upcoming.put((task.window.release, id), ())
   id
 }
 

@@ -1,5 +1,18 @@
 // Decides when a rate fits the workers, counting the changes of rate that are waiting, and the
 // shares that departed tasks still hold.
+//
+// Six types share that job, and each uses the ones below it.
+// - `Shares` turns a new task, a change, a departure or a number of workers into gains. A `Gain` is
+//   so many more spare slots in every period, and is negative when time is taken.
+// - `Timeline` knows the spare time in every slot, and finds the first slot from which some gains
+//   would overbook none. It keeps a `Spare` for the present, and a `GainTree` for what's to come.
+// - `GainTree` holds the gains that are booked for later slots, and searches them without going
+//   through them one by one. As their slots come, it moves them into that `Spare`.
+// - `Spare` is the spare time in one slot. Like each node of the tree, it always has an `Estimate`,
+//   and puts off any long exact sum until that won't do.
+// - `Estimate` is a quick amount that knows how far out it can be. It's nearly always enough.
+// - `Fraction` is an exact amount, which can be very long. It gives the answer when a slot is
+//   within a hair of full.
 
 part proofs/shares
 

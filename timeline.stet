@@ -3,11 +3,13 @@
 import ./gain { Gain }
 import ./spare { Spare }
 import ./ticks { ticks_per_slot }
-import ./tree { Tree }
+import ./gain_tree { GainTree }
 
 pub type Timeline {
   present: Spare,
-  waiting: Tree,
+
+  // The gains that are booked for later slots.
+  future: GainTree,
 
   // What will be spare once every gain has come. Full workers are often just full then, and this
   // shows it without adding up the tree.
@@ -15,12 +17,12 @@ pub type Timeline {
 }
   claim @eventual.ticks() == @spare_at(Int.max_value())
 
-pub spec fn Timeline.spare_at(self, slot: Int) -> Int { @present.ticks() + @waiting.gain_by(slot) }
+pub spec fn Timeline.spare_at(self, slot: Int) -> Int { @present.ticks() + @future.gain_by(slot) }
 
 pub fn Timeline.new(workers: Size) -> Timeline {
   claim every slot: Int { result.spare_at(slot) == workers * ticks_per_slot() }
 
-  Timeline { present: Spare(workers), waiting: Tree(), eventual: Spare(workers) }
+  Timeline { present: Spare(workers), future: GainTree(), eventual: Spare(workers) }
 }
 
 // Adds a gain to every slot.
@@ -38,14 +40,14 @@ pub fn Timeline.book(edit self, start: Int, take gain: Gain) {
   }
 
   @eventual.add(gain)
-  @waiting.book(start, gain)
+  @future.book(start, gain)
 }
 
 // Forgets the slots before `now`.
 pub fn Timeline.settle_due(edit self, now: Int) {
   claim every slot: Int { slot < now or @spare_at(slot) == (old self).spare_at(slot) }
 
-  @waiting.settle_due(now, edit @present)
+  @future.settle_due(now, edit @present)
 }
 
 // Returns the first slot in `start..end` from which the trial's gains would overbook no slot before
@@ -63,11 +65,11 @@ pub fn Timeline.first_slot_with_room(edit self, trial: [Gain], start: Int, end: 
   }
 
   // It looks at the slots after the last gain, then between the gains, and then before the first.
-  (first_gain, last_gain) = @waiting.span() else (end, end)
+  (first_gain, last_gain) = @future.span() else (end, end)
   (early, late) = (first_gain.clamp(start, end), last_gain.clamp(start, end))
   if late < end and @eventual.is_negative_with(trial) { return none }
 
-  var first = @waiting.first_slot_with_room(edit @present, trial, early, late)
+  var first = @future.first_slot_with_room(edit @present, trial, early, late)
   if first == early and start < early and not @present.is_negative_with(trial) { first = start }
   if first < end { first } else { none }
 }

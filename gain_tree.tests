@@ -17,7 +17,7 @@ fn is_exactly(take spare: Spare, rate: Rate) -> Bool {
 }
 
 test "equal changes for one slot are kept as one, and come due together" {
-  var tree = Tree(), spare = Spare(1)
+  var tree = GainTree(), spare = Spare(1)
   for _ in 0..3 { tree.book(10, Gain.taking(Rate(1, 10))) }
   expect tree.root?.depth() == 0
   tree.settle_due(9, edit spare)
@@ -29,7 +29,7 @@ test "equal changes for one slot are kept as one, and come due together" {
 type Small = Int where 1 <= it <= 6
 
 test "taking every gain back leaves no trace" (gains: List<(Small, Small)>) {
-  var tree = Tree()
+  var tree = GainTree()
   for (slot, slots) in gains { tree.book(slot, Gain.freeing(Rate(slots, 6))) }
   for (slot, slots) in gains { tree.book(slot, Gain.taking(Rate(slots, 6))) }
   expect tree.root is none
@@ -37,7 +37,7 @@ test "taking every gain back leaves no trace" (gains: List<(Small, Small)>) {
 
 test "the tree stays shallow, whatever order its slots or periods come in" {
   (stride, is_one_slot) = (each(1, 1_023, 389), each(false, true))
-  var tree = Tree()
+  var tree = GainTree()
   for i in 0..1_024 {
     n = 1_024 + i * stride % 1_024
     tree.book(if is_one_slot { 5 } else { n }, Gain.freeing(Rate(1, n)))
@@ -67,7 +67,7 @@ fn is_short(booked: [Booked], slot: Int) -> Bool {
 // Each pair of gains comes to nothing, or to about 10^-36 either way, so most slots are too close
 // for the estimates. Searches and bookings take turns, so a sum that was kept too long would show.
 test "a search agrees with adding up every slot, however close the ties" (seed: u64) {
-  var rng = random.new(seed), tree = Tree(), spare = Spare(0), booked = List<Booked>()
+  var rng = random.new(seed), tree = GainTree(), spare = Spare(0), booked = List<Booked>()
   for _ in 0..12 {
     (slot, period) = (rng.below(12), max_period - 1 - rng.below(8))
     for gain in [
@@ -88,7 +88,7 @@ test "a search agrees with adding up every slot, however close the ties" (seed: 
 }
 
 test "nothing is added up exactly while room isn't in doubt" {
-  var tree = Tree(), spare = Spare(1)
+  var tree = GainTree(), spare = Spare(1)
   for p in 100..200 { tree.book(p, Gain.freeing(Rate(1, p))) }
   trial = [Gain.taking(Rate(1, 1)), Gain.taking(Rate(1, 2))]
   expect tree.first_slot_with_room(edit spare, trial, 100, 1_000) == 164

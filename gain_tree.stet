@@ -1,5 +1,5 @@
-// The gains that wait for later slots, as shares are freed and rates change. Each node knows how
-// low its gains take the spare time, so a search for a slot with no room can skip most of them.
+// The gains that are booked for later slots, as shares are freed and rates change. Each node knows
+// how low its gains take the spare time, so a search for a slot with no room can skip most of them.
 
 import ./estimate { Estimate }
 import ./fraction { Fraction }
@@ -74,19 +74,20 @@ spec fn gain_by(tree: Box<Node>?, slot: Int) -> Int {
   if tree is some(node) { node.gain_by(slot) } else { 0 }
 }
 
-pub type Tree { root: Box<Node>? }
+// Holds gains in the order of their slots, one in each leaf.
+pub type GainTree { root: Box<Node>? }
 
 // The ticks that will have been added to the spare time by this slot.
-pub spec fn Tree.gain_by(self, slot: Int) -> Int { gain_by(@root, slot) }
+pub spec fn GainTree.gain_by(self, slot: Int) -> Int { gain_by(@root, slot) }
 
-pub fn Tree.new() -> Tree {
+pub fn GainTree.new() -> GainTree {
   claim every slot: Int { result.gain_by(slot) == 0 }
 
-  Tree { root: none }
+  GainTree { root: none }
 }
 
 // Books a gain from this slot on. To take it back, book the opposite one.
-pub fn Tree.book(edit self, slot: Int, take gain: Gain) {
+pub fn GainTree.book(edit self, slot: Int, take gain: Gain) {
   claim every time: Int {
     @gain_by(time) == (old self).gain_by(time) + if slot <= time { gain.ticks() } else { 0 }
   }
@@ -96,7 +97,7 @@ pub fn Tree.book(edit self, slot: Int, take gain: Gain) {
 }
 
 // Moves the gains that are due by `now` into the spare time.
-pub fn Tree.settle_due(edit self, now: Int, edit spare: Spare) {
+pub fn GainTree.settle_due(edit self, now: Int, edit spare: Spare) {
   claim every slot: Int {
     slot < now or spare.ticks() + @gain_by(slot) == (old spare).ticks() + (old self).gain_by(slot)
   }
@@ -105,7 +106,7 @@ pub fn Tree.settle_due(edit self, now: Int, edit spare: Spare) {
 }
 
 // Returns the slots of its first and last gains.
-pub fn Tree.span(self) -> (Int, Int)? {
+pub fn GainTree.span(self) -> (Int, Int)? {
   claim if result is some((first, last)) {
     first <= last and every slot: Int {
       (slot >= first or @gain_by(slot) == 0) and (slot < last or @gain_by(slot) == @gain_by(last))
@@ -118,9 +119,10 @@ pub fn Tree.span(self) -> (Int, Int)? {
   (root.first.0, root.last.0)
 }
 
-// Returns the first slot in `start..=end` from which there would be room until `end`, if the spare
-// time had the trial's gains too. It changes no amount, but keeps the exact sums that it needed.
-pub fn Tree.first_slot_with_room(
+// Returns the slot just after the last one in `start..end` that would have no room, if the spare
+// time had the trial's gains too, or `start` if they'd all have room. It changes no amount, but
+// keeps the exact sums that it needed.
+pub fn GainTree.first_slot_with_room(
   edit self,
   edit spare: Spare,
   trial: [Gain],
@@ -135,31 +137,44 @@ pub fn Tree.first_slot_with_room(
   claim every slot in result..end { left + @gain_by(slot) >= 0 }
 
   edit root = @root else return start
-  (first, is_sure) = root.estimate_room(spare.estimate_with(trial), start, end)
-  if is_sure { first } else { root.find_room(spare.exact_with(trial), start, first) }
+  bound = root.search_by_estimates(spare.estimate_with(trial), start, end)
+  if bound.is_first { return bound.room_from }
+  root.search_exactly(spare.exact_with(trial), start, bound.room_from)
 }
 
-// Returns the first slot from which there's sure to be room, and whether the one before it is sure
-// to have none.
-fn Node.estimate_room(self, spare: Estimate, start: Int, end: Int) -> (Int, Bool) {
-  proved require start == end or @first.0 <= start < end
-  claim start <= result.0 <= end and @has_room(spare.ticks(), result.0, end)
-  claim if result.0 > start and result.1 { spare.ticks() + @gain_by(result.0 - 1) < 0 }
+// What the estimates can tell about where room begins.
+data RoomBound {
+  // Every slot from this one to the end of the search is sure to have room.
+  room_from: Int,
 
-  if start == end { return (start, true) }
+  // Whether room is sure to begin no sooner. If not, the slot before it was too close to tell.
+  is_first: Bool,
+}
+
+// Goes from the latest slots to the earliest, and stops at one that may have no room. `spare` is
+// what's spare before any of this node's gains.
+fn Node.search_by_estimates(self, spare: Estimate, start: Int, end: Int) -> RoomBound {
+  proved require start == end or @first.0 <= start < end
+  claim start <= result.room_from <= end and @has_room(spare.ticks(), result.room_from, end)
+  claim if result.room_from > start and result.is_first {
+    spare.ticks() + @gain_by(result.room_from - 1) < 0
+  }
+
+  if start == end { return RoomBound { room_from: start, is_first: true } }
 
   dips = spare.plus(@lowest).is_negative()
-  if dips == false { return (start, true) }
-  if @first.0 == @last.0 { return (end, dips == true) }
+  if dips == false { return RoomBound { room_from: start, is_first: true } }
+  if @first.0 == @last.0 { return RoomBound { room_from: end, is_first: dips == true } }
 
   :fork(left, right) = @parts else never
   middle = right.first.0.clamp(start, end)
-  later = right.estimate_room(spare.plus(left.total), middle, end)
-  if later.0 > middle { later } else { left.estimate_room(spare, start, middle) }
+  later = right.search_by_estimates(spare.plus(left.total), middle, end)
+  if later.room_from > middle { later } else { left.search_by_estimates(spare, start, middle) }
 }
 
-// Returns the first slot from which there's room. It only adds up the gains that come before `end`.
-fn Node.find_room(edit self, spare: Fraction, start: Int, end: Int) -> Int {
+// The same search with exact fractions, which always finds the first slot from which there's room.
+// It only adds up the gains that come before `end`.
+fn Node.search_exactly(edit self, spare: Fraction, start: Int, end: Int) -> Int {
   proved require start == end or @first.0 <= start < end
   claim terminates
   claim @is_like(old self)
@@ -175,11 +190,11 @@ fn Node.find_room(edit self, spare: Fraction, start: Int, end: Int) -> Int {
   middle = right.first.0.clamp(start, end)
   if middle < end {
     // allow(deep-input): no path is longer than a key has bits.
-    first = right.find_room(spare.plus_fraction(left.exact_total()), middle, end)
+    first = right.search_exactly(spare.plus_fraction(left.exact_total()), middle, end)
     if first > middle { return first }
   }
 
-  left.find_room(spare, start, middle)
+  left.search_exactly(spare, start, middle)
 }
 
 fn Node.exact_total(edit self) -> Fraction {
@@ -258,16 +273,17 @@ fn with_gain(take node: Box<Node>, key: Key, take gain: Gain) -> Box<Node>? {
 
   claim is_within(result, min(node.first.0, key.0), max(node.last.0, key.0))
 
-  span = distance(node.first, node.last)
-  forks_above =
-    node.parts is :leaf(_) or (distance(key, node.first) > span and distance(key, node.last) > span)
+  // A key that parts from the node's keys at a higher bit than its fork needs a new fork above it.
+  fork_bits = differing_bits(node.first, node.last)
+  forks_above = node.parts is :leaf(_)
+    or (differing_bits(key, node.first) > fork_bits and differing_bits(key, node.last) > fork_bits)
   if forks_above and key < node.first { return join(leaf(key, gain), node) }
   if forks_above and key > node.last { return join(node, leaf(key, gain)) }
 
   match take node.parts {
     :leaf(earlier) => leaf(key, earlier.plus(gain))
     :fork(left, right) => {
-      is_nearer_left = distance(key, left.last) < distance(key, right.first)
+      is_nearer_left = differing_bits(key, left.last) < differing_bits(key, right.first)
       if key <= left.last or (key < right.first and is_nearer_left) {
         join(with_gain(left, key, gain), right)
       } else {
@@ -277,7 +293,9 @@ fn with_gain(take node: Box<Node>, key: Key, take gain: Gain) -> Box<Node>? {
   }
 }
 
-fn distance(a: Key, b: Key) -> (Int, Int) { (a.0 ^ b.0, a.1 ^ b.1) }
+// Returns the bits in which two keys differ, which is their XOR. The more leading bits the keys
+// share, the lower that is, and the nearer they belong in the tree.
+fn differing_bits(a: Key, b: Key) -> (Int, Int) { (a.0 ^ b.0, a.1 ^ b.1) }
 
 fn without_due(take node: Box<Node>, now: Int, edit spare: Spare) -> Box<Node>? {
   claim every slot: Int {
