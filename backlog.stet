@@ -2,8 +2,10 @@
 // all of them, and explains the whole. Amounts here are in units of 1/period of a slot, as `lag`'s
 // are.
 
+import ./rank { Rank }
 import ./rate { Rate }
-import ./task { Rank, Task, TaskId, period_end_settles }
+import ./task { Task, period_end_settles }
+import ./task_id { TaskId }
 import ./window { caught_up_after, due_after, lag }
 
 // A place in the PD2 order. The pieces within it are those that are due before `deadline`, and

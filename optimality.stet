@@ -21,7 +21,8 @@ import ./backlog {
 }
 import ./roster { are_most_urgent, counts_runs, due_count, keeps_order, load }
 import ./shares { Held, total }
-import ./task { Task, TaskId, are_distinct }
+import ./task { Task }
+import ./task_id { TaskId, are_distinct }
 import ./ticks { tick_size, ticks, ticks_per_slot }
 
 // The parts of a scheduler that this proof is about.

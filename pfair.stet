@@ -9,10 +9,12 @@ part proofs/pfair
 
 import sorted { Entry }
 import ./gain { Gain }
+import ./limits { end_of_time, max_freed_at, out_of_numbers }
 import ./optimality {
   Books, changes_stay_on_track, departure_stays_on_track, few_are_due, join_stays_on_track,
   slot_stays_on_track,
 }
+import ./rank { goes_first }
 import ./rate
 import ./roster {
   Roster, late_load_rises, load, load_at, load_follows_change, load_follows_removal,
@@ -22,20 +24,18 @@ import ./seating {
   Seat, Seating, are_apart, fills_vacancies_first, has_nobody_twice, is_only_moved_for_cause,
   seats_are_counted, tasks_stay_apart,
 }
-import ./shares { Shares, end_of_time, freeing_keeps_total_at, total_at, total_at_bounds }
-import ./task {
-  goes_first, is_near_its_share, leaves_within_period, out_of_numbers, period_end_settles,
-  share_carries_over,
-}
+import ./shares { Shares, freeing_keeps_total_at, total_at, total_at_bounds }
+import ./task { is_near_its_share, leaves_within_period, period_end_settles, share_carries_over }
+import ./task_id
 import ./ticks { ticks, ticks_per_slot }
-import ./window { max_freed_at }
+import ./window
 
 pub type NoRoom = shares.NoRoom
 pub type Rate = rate.Rate
 pub type RateChange = task.RateChange
 pub type RateError = rate.RateError
 pub type Task = task.Task
-pub type TaskId = task.TaskId
+pub type TaskId = task_id.TaskId
 pub type Window = window.Window
 
 // Why a change of rate was refused.

@@ -3,10 +3,12 @@
 part proofs/roster
 
 import sorted { SortedMap }
+import ./limits { max_count, max_freed_at, out_of_numbers }
+import ./rank { Rank }
 import ./rate { Rate }
-import ./task { Rank, RateChange, Task, TaskId, are_distinct, out_of_numbers, stays_even }
+import ./task { RateChange, Task, stays_even }
+import ./task_id { TaskId, are_distinct }
 import ./ticks { ticks }
-import ./window { max_count, max_freed_at }
 
 // Each task is either upcoming or ready, so a slot never has to look at all the tasks.
 pub type Roster {

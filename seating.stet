@@ -3,7 +3,8 @@
 
 part proofs/seating
 
-import ./task { Task, TaskId, are_distinct }
+import ./task { Task }
+import ./task_id { TaskId, are_distinct }
 
 // Where and when a task last ran.
 pub data Seat { worker: Size, slot: Size }

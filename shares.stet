@@ -18,11 +18,12 @@ part proofs/shares
 
 import sorted { Entry, SortedMap }
 import ./gain { Gain }
+import ./limits { end_of_time, max_freed_at, max_start }
 import ./rate { Rate }
-import ./task { RateChange, Task, TaskId, booked_rate, period_ends_are_apart }
+import ./task { RateChange, Task, booked_rate, period_ends_are_apart }
+import ./task_id { TaskId }
 import ./ticks { rates_compare_in_ticks, ticks, ticks_per_slot }
 import ./timeline { Timeline }
-import ./window { max_freed_at, max_start }
 
 // Why a new task or a number of workers was refused. `fits_at` is the first slot at which it would
 // fit if only steps followed. It's none if there won't be room even once every share is freed and
@@ -39,9 +40,6 @@ pub NoRoom is Shown {
 }
 
 pub type Held = Entry<(Int, TaskId), Rate>
-
-// Later than anything that can be booked.
-pub const end_of_time = Int.max_value()
 
 pub type Shares {
   timeline: Timeline,

@@ -1,36 +1,9 @@
-// A task's progress, and its place in the PD2 order.
+// A task's progress.
 
+import ./limits { max_count, max_freed_at, max_start }
 import ./rate { Rate }
 import ./ticks { tick_size, ticks, ticks_per_slot }
-import ./window {
-  Window, caught_up_after, could_have_run, due_after, lag, max_count, max_freed_at, max_start,
-}
-
-// Names a task in the scheduler that gave it out, which never gives out the same id again. A task
-// that joined earlier has a lower id.
-pub type TaskId { pub readonly number: Size }
-
-pub TaskId is Equal, Ordered
-
-pub TaskId is Shown {
-  fn text(self) -> Text { "task {@number}" }
-}
-
-internal fn TaskId.first() -> TaskId { TaskId { number: 0 } }
-
-internal fn TaskId.next(self) -> TaskId {
-  if @number == max_count { out_of_numbers() }
-  TaskId { number: @number + 1 }
-}
-
-// At a slot or a new task every nanosecond, this would take two years.
-pub fn out_of_numbers() -> never { panic("slots and ids are only counted up to 2^56") }
-
-pub spec fn are_distinct(ids: [TaskId]) -> Bool {
-  every i in 0..ids.size {
-    every j in 0..i { ids[i] != ids[j] }
-  }
-}
+import ./window { Window, caught_up_after, could_have_run, due_after, lag }
 
 // A rate that a task will have from slot `starts_at` on.
 pub data RateChange { rate: Rate, starts_at: Int } where 0 <= starts_at <= max_start
@@ -306,33 +279,4 @@ internal fn Task.share_needed_until(self) -> Int {
 
   last = Window.after(@rate, @rate_since, @runs_at_rate - 1)
   last.group_deadline else if last.overlaps_next { last.deadline + 1 } else { last.deadline }
-}
-
-// The lowest rank runs first. Ranks are compared field by field, so the fields' order matters.
-pub data Rank { deadline: Int, stands_alone: Bool, inverted_group_deadline: Int, id: TaskId }
-
-pub Rank is Ordered
-
-pub fn Rank.of(id: TaskId, window: Window) -> Rank {
-  group_deadline = if window.overlaps_next { window.group_deadline else 0 } else { 0 }
-  Rank {
-    deadline: window.deadline,
-    stands_alone: not window.overlaps_next,
-    inverted_group_deadline: ~group_deadline,
-    id,
-  }
-}
-
-// The PD2 rule. The earlier deadline goes first. On a tie, a piece whose window overlaps the next
-// goes first, and if both do, the one with the later group deadline.
-pub spec fn goes_first(a: Window, b: Window) -> Bool {
-  if a.deadline != b.deadline { return a.deadline < b.deadline }
-  if not (a.overlaps_next and b.overlaps_next) { return a.overlaps_next }
-  (a.group_deadline else 0) > (b.group_deadline else 0)
-}
-
-// Ranks follow PD2, and where it has no preference, the task that joined first goes first.
-pub proof fn ranks_follow_pd2(a_id: TaskId, a: Window, b_id: TaskId, b: Window) {
-  claim (Rank.of(a_id, a) < Rank.of(b_id, b))
-    == (goes_first(a, b) or (not goes_first(b, a) and a_id < b_id))
 }

@@ -1,15 +1,7 @@
 // Cuts a task's work into pieces of one slot each, and says when each piece may run.
 
+import ./limits { max_count, max_start }
 import ./rate { Rate, max_period }
-
-// Slots and ids are counted up to this.
-pub const max_count = 1 << 56
-
-// A task gives up room within a period, so none is freed later than this.
-pub const max_freed_at = max_count + max_period
-
-// A raise may wait for that room, and then for the end of its own period.
-pub const max_start = max_freed_at + max_period
 
 // A piece has to run in one of the slots `release..deadline`.
 pub data Window {
