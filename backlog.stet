@@ -90,7 +90,7 @@ pub proof fn changes_without_backlog(before: Task, after: Task, now: Int, cutoff
   claim (after.rate == before.rate and backlog(after, now, cutoff) == backlog(before, now, cutoff))
     or backlog(after, now, cutoff) <= 0 <= backlog(before, now, cutoff)
 
-  if not after.is_runs_past(before, 0) {
+  if not after.has_same_progress(before) {
     // It has no backlog at the old rate, and starts with none at the new one.
     period_end_settles(before, now, now)
     joins_without_backlog(after, cutoff)
@@ -98,7 +98,7 @@ pub proof fn changes_without_backlog(before: Task, after: Task, now: Int, cutoff
 }
 
 pub spec fn is_same_or_restarted(before: Task, after: Task, now: Int) -> Bool {
-  after.is_runs_past(before, 0) or (before.is_period_end(now) and after.begins(after.rate, now))
+  after.has_same_progress(before) or (before.is_period_end(now) and after.begins(after.rate, now))
 }
 
 // A slot adds no more than a task's rate to its backlog, and a run within the cutoff takes a whole

@@ -17,3 +17,11 @@ pub const end_of_time = Int.max_value()
 
 // At a slot or a new task every nanosecond, this would take two years.
 pub fn out_of_numbers() -> never { panic("slots and ids are only counted up to 2^56") }
+
+// Use this where the prover has to show that a count can't overflow. It doesn't try to for `+= 1`,
+// which is then checked at run time, and `stet add` warns importers that the check could panic.
+pub fn one_more(count: Size) -> Size {
+  proved require count < max_count
+
+  count + 1
+}

@@ -182,11 +182,11 @@ pub fn Scheduler.change_rate(edit self, id: TaskId, rate: Rate) -> Int fails Cha
       and after.joined_at == before.joined_at
       and after.runs == before.runs
       and if rate == before.rate {
-        result == @now() and after.is_runs_past(before, 0) and after.change is none
+        result == @now() and after.has_same_progress(before) and after.change is none
       } else if result == @now() {
         after.begins(rate, @now())
       } else {
-        after.is_runs_past(before, 0)
+        after.has_same_progress(before)
           and after.change is some(change)
           and change.rate == rate
           and change.starts_at == result

@@ -5,7 +5,8 @@ part of task
 // A rate that a task will have from slot `starts_at` on.
 pub data RateChange { rate: Rate, starts_at: Int } where 0 <= starts_at <= max_start
 
-pub spec fn RateChange.frees_in_time(self, from: Rate) -> Bool {
+// Whether it's a raise, or else a cut that frees its room by `max_freed_at`.
+pub spec fn RateChange.is_raise_or_timely_cut(self, from: Rate) -> Bool {
   ticks(@rate) >= ticks(from) or @starts_at <= max_freed_at
 }
 
@@ -48,10 +49,10 @@ internal fn Task.wait_for(edit self, waiting: RateChange?) {
   proved require if waiting is some(change) {
     @is_period_end(change.starts_at)
       and @lag_at(change.starts_at) >= 0
-      and change.frees_in_time(@rate)
+      and change.is_raise_or_timely_cut(@rate)
   }
 
-  claim @is_runs_past(old self, 0) and @change == waiting
+  claim @has_same_progress(old self) and @change == waiting
   claim @window.release == old @window.release
 
   @window = next_window(@rate, @rate_since, @runs_at_rate, waiting)

@@ -121,12 +121,12 @@ pub fn Roster.set_change(edit self, id: TaskId, change: RateChange?) {
       booked.starts_at >= @now
         and task.is_period_end(booked.starts_at)
         and task.lag_at(booked.starts_at) >= 0
-        and booked.frees_in_time(task.rate)
+        and booked.is_raise_or_timely_cut(task.rate)
     }
 
   claim @now == old @now and keeps_order(@tasks, old @tasks)
   claim @tasks.get(id) is some(after)
-    and after.is_runs_past((old @tasks)[id], 0)
+    and after.has_same_progress((old @tasks)[id])
     and after.change == change
   claim every other: TaskId { other == id or @tasks.get(other) == (old @tasks).get(other) }
   claim @tasks.entry_list() == map_with_entry((old @tasks).entry_list(), id, @tasks[id])

@@ -3,6 +3,7 @@
 
 part proofs/seating
 
+import ./limits { one_more }
 import ./task { Task }
 import ./task_id { TaskId, are_distinct }
 
@@ -100,9 +101,7 @@ fn Seating.record(edit self, id: TaskId, seat: Seat) {
   claim every other: TaskId { other == id or @seats.get(other) == (old @seats).get(other) }
 
   if @seats.put(id, seat) is some(last) { @residents[last.worker] -= 1 }
-
-  // `+= 1` would be let off as a count, and left as a guard that importers are warned of.
-  @residents[seat.worker] = @residents[seat.worker] + 1
+  @residents[seat.worker] = one_more(@residents[seat.worker])
 }
 
 // Gives each worker back to the pick that ran on it most recently, if there is one.

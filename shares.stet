@@ -86,8 +86,8 @@ pub spec fn Shares.allows(self, task: Task, rate: Rate, start: Int, now: Int) ->
   }
 }
 
-// Whether all the room that a task will get comes soon enough for its slot to fit an Int.
-pub spec fn Shares.frees_in_time(self, task: Task) -> Bool {
+// Whether a task gets no more room after `max_freed_at`, so that its change's slot fits an Int.
+pub spec fn Shares.has_no_late_room_for(self, task: Task) -> Bool {
   every early in max_freed_at..end_of_time {
     every late in early..end_of_time { @room_for(task, late) <= @room_for(task, early) }
   }
@@ -130,7 +130,9 @@ pub fn Shares.adjust_spare(edit self, gain: Gain, now: Size) fails NoRoom {
 // Returns the slot from which a task could have this rate, or none if there isn't one. The change
 // that it already has waiting is left out of account.
 pub fn Shares.slot_for_change(edit self, task: Task, rate: Rate, now: Size) -> Int? {
-  proved require task.rate_since <= now and not task.has_change_due(now) and @frees_in_time(task)
+  proved require task.rate_since <= now
+    and not task.has_change_due(now)
+    and @has_no_late_room_for(task)
   proved require @has_room_from(now, 0)
   claim @is_like(old self)
   claim if result is some(start) {

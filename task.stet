@@ -3,7 +3,7 @@
 
 part rate_change, departure, proofs/task
 
-import ./limits { max_count, max_freed_at, max_start }
+import ./limits { max_count, max_freed_at, max_start, one_more }
 import ./rate { Rate }
 import ./ticks { tick_size, ticks, ticks_per_slot }
 import ./window { Window, caught_up_after, could_have_run, due_after, lag }
@@ -32,7 +32,7 @@ pub type Task {
   claim if @change is some(change) {
     @is_period_end(change.starts_at) and @lag_at(change.starts_at) >= 0
   }
-  claim if @change is some(change) { change.frees_in_time(@rate) }
+  claim if @change is some(change) { change.is_raise_or_timely_cut(@rate) }
   claim 0 <= @runs - @runs_at_rate <= @rate_since
 
 pub Task is Equal
@@ -50,16 +50,23 @@ pub spec fn Task.is_even_at(self, time: Int) -> Bool {
   @rate_since <= time and -@rate.period < @lag_at(time) < @rate.period
 }
 
-pub spec fn Task.is_one_run_past(self, before: Task) -> Bool {
-  @is_runs_past(before, 1) and @change == before.change
+// Whether it has got just as far at the same rate. Only its waiting change may differ, and with
+// that its window.
+pub spec fn Task.has_same_progress(self, other: Task) -> Bool {
+  @rate == other.rate
+    and @joined_at == other.joined_at
+    and @rate_since == other.rate_since
+    and @runs == other.runs
+    and @runs_at_rate == other.runs_at_rate
 }
 
-pub spec fn Task.is_runs_past(self, before: Task, count: Int) -> Bool {
+pub spec fn Task.is_one_run_past(self, before: Task) -> Bool {
   @rate == before.rate
     and @joined_at == before.joined_at
     and @rate_since == before.rate_since
-    and @runs == before.runs + count
-    and @runs_at_rate == before.runs_at_rate + count
+    and @runs == before.runs + 1
+    and @runs_at_rate == before.runs_at_rate + 1
+    and @change == before.change
 }
 
 // Whether it has just begun at this rate, with no change waiting.
@@ -101,9 +108,7 @@ internal fn Task.record_run(edit self) {
 
   @window = next_window(@rate, @rate_since, @runs_at_rate + 1, @change)
   @runs_at_rate += 1
-
-  // `+= 1` would be let off as a count, and left as a guard that importers are warned of.
-  @runs = @runs + 1
+  @runs = one_more(@runs)
 }
 
 fn next_window(rate: Rate, start: Size, runs: Size, waiting: RateChange?) -> Window {

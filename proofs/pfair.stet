@@ -23,7 +23,7 @@ proof fn room_matches(scheduler: Scheduler, id: TaskId, rate: Rate) {
       == scheduler.has_room_to_change(task, rate, start)
   }
 
-  claim shares.frees_in_time(task)
+  claim shares.has_no_late_room_for(task)
 
   prove every early in max_freed_at..end_of_time {
     every late in early..end_of_time { shares.room_for(task, late) <= shares.room_for(task, early) }
