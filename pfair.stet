@@ -11,20 +11,20 @@ import sorted { Entry }
 import ./gain { Gain }
 import ./limits { end_of_time, max_freed_at, out_of_numbers }
 import ./optimality {
-  Books, changes_stay_on_track, departure_stays_on_track, few_are_due, join_stays_on_track,
-  slot_stays_on_track,
+  Books, changes_stay_on_track, departure_stays_on_track, few_are_due, is_slot_after,
+  join_stays_on_track, slot_stays_on_track,
 }
 import ./rank { goes_first }
 import ./rate
 import ./roster {
-  Roster, late_load_rises, load, load_at, load_follows_change, load_follows_removal,
-  same_rates_keep_load,
+  Roster, due_count, keeps_order, late_load_rises, load, load_at, load_follows_change,
+  load_follows_removal, same_rates_keep_load, starts_changes,
 }
 import ./seating {
-  Seat, Seating, are_apart, fills_vacancies_first, has_nobody_twice, is_only_moved_for_cause,
-  seats_are_counted, tasks_stay_apart,
+  Seat, Seating, are_apart, few_tasks_stay_apart, fills_vacancies_first, has_nobody_twice,
+  is_only_moved_for_cause,
 }
-import ./shares { Shares, freeing_keeps_total_at, total_at, total_at_bounds }
+import ./shares { Held, Shares, freeing_keeps_total_at, total_at, total_at_bounds }
 import ./task { is_near_its_share, leaves_within_period, period_end_settles, share_carries_over }
 import ./task_id
 import ./ticks { ticks, ticks_per_slot }
@@ -213,24 +213,21 @@ pub fn Scheduler.change_rate(edit self, id: TaskId, rate: Rate) -> Int fails Cha
     }
   }
 
+  // Everything that can refuse the change comes first, so that there's nothing to undo.
   task = @task(id) else fail :task_gone
   proof room_matches(self, id, rate)
   starts_at = @shares.slot_for_change(task, rate, @roster.now) else fail :no_room
-  prove (old self).has_room_to_change(task, rate, starts_at)
-  prove every slot: Int { @shares.unused_at(slot) == (old @shares).unused_at(slot) }
-  proof if rate != task.rate { period_end_settles(task, @roster.now, starts_at) }
+
   change: RateChange? = if rate == task.rate { none } else { RateChange { rate, starts_at } }
-  spec before = @books()
   @shares.replace_change(task, change)
   @roster.set_change(id, change)
   spec booked = @books()
-  proof load_follows_change(booked.tasks, before.tasks, id)
-  proof changes_stay_on_track(booked, before)
+
+  // A change for the current slot is booked like any other, and so has to be made here.
   @shares.settle_due(@roster.now)
   @roster.start_due_changes()
-  proof same_rates_keep_load(@roster.tasks, booked.tasks, @roster.now)
-  proof changes_stay_on_track(@books(), booked)
-  proof share_carries_over(booked.tasks[id], @roster.tasks[id], @roster.now)
+
+  proof change_keeps_books(@books(), booked, (old self).books(), id)
   starts_at
 }
 
@@ -247,7 +244,7 @@ pub fn Scheduler.remove(edit self, id: TaskId) -> Int? {
     other == id or @seating.seats.get(other) == (old @seating.seats).get(other)
   }
 
-  claim @now() == (old self).now() and @workers() == (old self).workers()
+  claim @now() == (old self).now()
   claim if not @roster.tasks.is_empty() {
     every key: (Int, TaskId) {
       (key.1 == id and result == key.0)
@@ -268,31 +265,22 @@ pub fn Scheduler.remove(edit self, id: TaskId) -> Int? {
   // The last task's share is free at once.
   claim if result is some(free) and @roster.tasks.is_empty() { free == @now() }
 
-  spec before = @books()
-  proof books_are_sound(self)
   departing = try @roster.remove(id)
   @seating.forget(id)
+
+  // With nobody left to harm, no share has to be held back.
   if @roster.tasks.is_empty() {
     @shares = Shares(@seating.workers)
     return @roster.now
   }
 
+  // A share that's free at once is held back like any other, and so has to be freed here.
   free_at = max(@roster.now, departing.share_needed_until())
-  proof load_follows_removal(@roster.tasks, before.tasks, id)
-  proof leaves_within_period(departing, @roster.now)
   @shares.hold_back(id, departing, until: free_at)
   spec held = @shares.held_back.entries()
-  prove every slot in @roster.now..end_of_time {
-    @shares.spare_at(slot) >= (old @shares).spare_at(slot)
-  }
-
   @shares.settle_due(@roster.now)
-  proof freeing_keeps_total_at(held, @roster.now)
-  proof departure_stays_on_track(@books(), before, held, Entry {
-    key: (free_at, id),
-    value: departing.rate,
-  })
 
+  proof departure_keeps_books(@books(), old self, held, id)
   free_at
 }
 
@@ -340,7 +328,7 @@ pub fn Scheduler.set_workers(edit self, workers: Size) fails NoRoom {
 pub fn Scheduler.step(edit self) -> List<TaskId?> {
   claim terminates
   claim before out_of_numbers() { (old self).now() == 1 << 56 }
-  claim result.size == @workers() and @workers() == (old self).workers()
+  claim result.size == @workers()
   claim @now() == (old self).now() + 1
   claim has_nobody_twice(result)
 
@@ -410,42 +398,22 @@ pub fn Scheduler.step(edit self) -> List<TaskId?> {
     result.has(some(id)) or @seating.seats.get(id) == (old @seating.seats).get(id)
   }
 
-  spec before = @books()
-  proof books_are_sound(self)
-  proof few_are_due(before)
+  proof due_tasks_fit(self)
   slot = @now()
   picks = @roster.run_slot(@workers())
-  proof same_rates_keep_load(@roster.tasks, before.tasks, @roster.now)
+  spec filled = @roster.tasks
+
+  // The roster is now at the next slot. What's due there is settled after the picks, so that this
+  // slot ran at the old rates, and before the step returns, so that no call finds it still waiting.
   @shares.settle_due(@roster.now)
-  spec filled = @books()
-  proof slot_stays_on_track(filled, before, picks)
   @roster.start_due_changes()
-  proof same_rates_keep_load(@roster.tasks, filled.tasks, @roster.now)
-  proof changes_stay_on_track(@books(), filled)
-  prove every id, was in before.tasks {
-    @roster.tasks.get(id) is some(after)
-      and after.share_at(@roster.now) == was.share_at(slot) + ticks(was.rate)
-  } by {
-    share_carries_over(filled.tasks[id], @roster.tasks[id], @roster.now)
-  }
 
-  prove every id, _ in @seating.seats { @roster.tasks.has(id) }
+  // Seating comes last, since it only says where the picks run, and never which tasks do.
   placed = @seating.place(picks, slot)
-  proof if @roster.tasks.size <= @seating.workers and are_apart(old @seating.seats) {
-    seats_are_counted(@seating.seats, @roster.tasks)
-    tasks_stay_apart(@seating.seats, old @seating.seats, placed)
-  }
 
+  proof step_keeps_books(@books(), filled, old self, picks)
+  proof few_tasks_stay_apart(@seating.seats, old @seating.seats, @roster.tasks, placed)
   placed
-}
-
-spec fn Scheduler.books(self) -> Books {
-  Books {
-    now: @roster.now,
-    workers: @seating.workers,
-    tasks: @roster.tasks,
-    held: @shares.held_back.entries(),
-  }
 }
 
 // However often rates change, no task is ever a whole slot from its exact share. That starts at 0

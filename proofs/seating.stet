@@ -2,12 +2,13 @@
 
 part of seating
 
-pub proof fn tasks_stay_apart(
+pub proof fn few_tasks_stay_apart(
   after: Map<TaskId, Seat>,
   before: Map<TaskId, Seat>,
+  tasks: Map<TaskId, Task>,
   placed: [TaskId?],
 ) {
-  require are_apart(before), after.size <= placed.size, fills_vacancies_first(placed, before)
+  require fills_vacancies_first(placed, before), every id, _ in after { tasks.has(id) }
   require every worker, occupant in placed {
     if occupant is some(id) {
       after.get(id)?.worker == worker and is_only_moved_for_cause(id, placed, before)
@@ -15,10 +16,14 @@ pub proof fn tasks_stay_apart(
   }
 
   require every id: TaskId { placed.has(some(id)) or after.get(id) == before.get(id) }
-  claim are_apart(after)
-  claim every id, seat in before { after.get(id)?.worker == seat.worker }
+  claim if tasks.size <= placed.size and are_apart(before) {
+    are_apart(after) and every id, seat in before { after.get(id)?.worker == seat.worker }
+  }
 
-  if not is_unshared(placed, before) { full_is_apart(after, placed.size) }
+  if tasks.size <= placed.size and are_apart(before) and not is_unshared(placed, before) {
+    seats_are_counted(after, tasks)
+    full_is_apart(after, placed.size)
+  }
 }
 
 // If the tasks have taken every worker, and don't outnumber them, then no two share one.
@@ -30,7 +35,7 @@ proof fn full_is_apart(seats: Map<TaskId, Seat>, workers: Int) {
   pigeonhole(range_list(0, workers), worker => worker, taken)
 }
 
-pub proof fn seats_are_counted(seats: Map<TaskId, Seat>, tasks: Map<TaskId, Task>) {
+proof fn seats_are_counted(seats: Map<TaskId, Seat>, tasks: Map<TaskId, Task>) {
   require every id, _ in seats { tasks.has(id) }
   claim seats.size <= tasks.size
 
