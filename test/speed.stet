@@ -3,18 +3,23 @@
 
 import pfair { NoRoom, Rate, Scheduler, TaskId }
 import random
+import ./timing { measure }
 
 // A scheduler that ends the program as soon as it's late, or gives a wrong answer.
 type Timed { scheduler: Scheduler, started: MonotonicTime }
 
+fn Timed.check_clock(self) {
+  if Clock.monotonic() - @started >= 10s { panic("the run took over 10 s") }
+}
+
 fn Timed.check(self, is_right: Bool) {
   if not is_right { panic("a call gave the wrong answer") }
-  if Clock.monotonic() - @started >= 10s { panic("the run took over 10 s") }
+  @check_clock()
 }
 
 fn Timed.add(edit self, rate: Rate) -> TaskId {
   id = @scheduler.add(rate) catch _ { panic("a task that fits was refused") }
-  @check(true)
+  @check_clock()
   id
 }
 
@@ -36,15 +41,14 @@ fn Timed.run(edit self, slots: Int) {
     start = Clock.monotonic()
     _ = @scheduler.step()
     if Clock.monotonic() - start >= 500ms { panic("a step took over half a second") }
-    @check(true)
+    @check_clock()
   }
 }
 
-fn timed<E>(title: Str, workers: Size, work: fn(edit Timed) fails E) fails E {
+fn run_case<E>(title: Str, workers: Size, work: fn(edit Timed) fails E) fails E {
   Console.print(title)
   var timed = Timed { scheduler: Scheduler(workers), started: Clock.monotonic() }
-  work(edit timed)
-  Console.print("  {(Clock.monotonic() - timed.started).ms()} ms")
+  measure("in all", 1, () => work(edit timed))
 }
 
 const max_period = 1_000_000_000_000_000_000
@@ -72,17 +76,40 @@ fn trade_among_many_periods(edit timed: Timed) {
   for i, p in periods { timed.change(pairs[i].1, Rate(3, p), starts_at: p) }
 }
 
-fn trade_on_full_workers(edit timed: Timed) {
-  (low, high) = (Rate(1, 100_000), Rate(7, 100_000))
-  var pairs = List<(TaskId, TaskId)>()
-  for _ in 0..25_000 {
-    pairs.push((timed.add(high), timed.add(low)))
+// Fills two workers with pairs of tasks, and has each pair trade rates. The pairs join in `waves`
+// different slots, so their changes wait for that many different slots.
+fn trade_on_full_workers(edit timed: Timed, pairs: Int, waves: Int) {
+  (period, wave_size) = (4 * pairs, pairs / waves)
+  (low, high) = (Rate(1, period), Rate(7, period))
+  var ids = List<(TaskId, TaskId)>()
+  for _ in 0..waves {
+    for _ in 0..wave_size { ids.push((timed.add(high), timed.add(low))) }
     timed.run(1)
   }
 
-  for i, (giver, _) in pairs { timed.change(giver, low, starts_at: 100_000 + i) }
-  for i, (_, taker) in pairs { timed.change(taker, high, starts_at: 100_000 + i) }
+  measure("cut", pairs, () => {
+    for i, (giver, _) in ids { timed.change(giver, low, starts_at: period + i / wave_size) }
+  })
+
+  measure("raise", pairs, () => {
+    for i, (_, taker) in ids { timed.change(taker, high, starts_at: period + i / wave_size) }
+  })
+
   timed.refuse(Rate(1, max_period), fits_at: none)
+  measure("refused add", 10, () => {
+    for _ in 0..10 { timed.refuse(low, fits_at: none) }
+  })
+
+  measure("step", 2 * period, () => timed.run(2 * period))
+
+  // Each task has had one period at its old rate, and the rest of its time at the new one.
+  for (giver, taker) in ids {
+    for (id, from, to) in [(giver, high, low), (taker, low, high)] {
+      task = timed.scheduler.task(id) else panic("a task has gone")
+      share = period * from.slots + (timed.scheduler.now() - task.joined_at - period) * to.slots
+      if (share - task.runs * period).abs() >= period { panic("{id} has drifted") }
+    }
+  }
 }
 
 // If a slot is a millisecond, these are between a minute and a day.
@@ -98,14 +125,18 @@ fn raise_on_idle_workers(edit timed: Timed) {
   for _ in periods { _ = timed.add(Rate(1, 3_600_000)) }
 }
 
+// Has a task join in each of 100,000 slots. Their periods all differ, and all end at slot 200,000.
+fn add_many_that_end_together(edit timed: Timed) -> List<TaskId> {
+  List.filled_by(100_000, i => {
+    id = timed.add(Rate(1, 200_000 - i))
+    timed.run(1)
+    id
+  })
+}
+
 fn free_many_at_once(edit timed: Timed) {
   _ = timed.add(Rate(1, 2))
-  var ids = List<TaskId>()
-  for i in 0..100_000 {
-    ids.push(timed.add(Rate(1, 200_000 - i)))
-    timed.run(1)
-  }
-
+  ids = add_many_that_end_together(edit timed)
   for id in ids { timed.remove(id, free_at: 200_000) }
   timed.run(99_999)
   timed.refuse(Rate(1, 1), fits_at: 200_000)
@@ -191,12 +222,8 @@ fn ask_for_held_room(edit timed: Timed, period_count: Size) {
 
 // 100,000 tasks with different periods are cut, raised or removed, all for the same slot.
 fn settle_many_at_once(edit timed: Timed) {
-  var rng = random.new(1), ids = List<TaskId>()
-  for i in 0..100_000 {
-    ids.push(timed.add(Rate(1, 200_000 - i)))
-    timed.run(1)
-  }
-
+  var rng = random.new(1)
+  ids = add_many_that_end_together(edit timed)
   for i, id in ids {
     match rng.below(3) {
       0 => timed.remove(id, free_at: 200_000)
@@ -222,44 +249,50 @@ fn run_drawn_sets() {
   for (count, is_full) in [(1, true), (30, true), (1_000, true), (25_000, false)] {
     for order in Order.all {
       room = if is_full { "full" } else { "half full" }
-      timed("swaps among {count} periods, {room}, {order.name}", 1, (edit timed) => {
+      run_case("swaps among {count} periods, {room}, {order.name}", 1, (edit timed) => {
         swap_rates(edit timed, count, is_full, order)
       })
     }
   }
 
   for count in [1, 30] {
-    timed("swaps among {count} periods, full, before a distant slot", 2, (edit timed) => {
+    run_case("swaps among {count} periods, full, before a distant slot", 2, (edit timed) => {
       hold_distant_share(edit timed)
       swap_rates(edit timed, count, is_full: true, order: :after_each_cut)
     })
   }
 
   for count in [1, 30, 1_000] {
-    timed("refusals with {count} periods held back", 2, (edit timed) => {
+    run_case("refusals with {count} periods held back", 2, (edit timed) => {
       ask_for_held_room(edit timed, count)
     })
   }
 
-  timed("a step that settles 100,000 changes and shares", 2, settle_many_at_once)
+  run_case("a step that settles 100,000 changes and shares", 2, settle_many_at_once)
 }
 
 fn main() {
-  timed("adds while a raise waits, after a batch of 5,000 periods", 1, (edit timed) => {
+  run_case("adds while a raise waits, after a batch of 5,000 periods", 1, (edit timed) => {
     add_while_raise_waits(edit timed, 10_000, List.filled_by(5_000, i => 5_000 + i))
   })
 
-  timed("the same after a batch of one period", 1, (edit timed) => {
+  run_case("the same after a batch of one period", 1, (edit timed) => {
     add_while_raise_waits(edit timed, 60_000, List.filled(30_000, 45_000))
   })
 
-  timed("trades among 5,000 periods", 3, trade_among_many_periods)
-  timed("trades in 25,000 slots, on full workers", 2, trade_on_full_workers)
-  timed("raises and adds on idle workers", 4, raise_on_idle_workers)
-  timed("100,000 adds on idle workers", 4, (edit timed) => {
+  run_case("trades among 5,000 periods", 3, trade_among_many_periods)
+  for (pairs, waves) in [(50_000, 1), (1_000, 1_000), (25_000, 25_000)] {
+    slots = waves.with_noun("slot", "slots")
+    run_case("{pairs.with_commas()} trades in {slots}, on full workers", 2, (edit timed) => {
+      trade_on_full_workers(edit timed, pairs, waves)
+    })
+  }
+
+  run_case("raises and adds on idle workers", 4, raise_on_idle_workers)
+  run_case("100,000 adds on idle workers", 4, (edit timed) => {
     for p in everyday_periods(100_000) { _ = timed.add(Rate(1, p)) }
   })
 
-  timed("a step that frees 100,000 shares", 2, free_many_at_once)
+  run_case("a step that frees 100,000 shares", 2, free_many_at_once)
   run_drawn_sets()
 }
