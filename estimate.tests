@@ -6,7 +6,7 @@ fn left_of(workers: Int, rates: [Rate]) -> Estimate {
   left
 }
 
-test "it can't tell a full worker from one that's a hair over" {
+test "an estimate can't tell a full worker from one that's a hair over" {
   expect left_of(1, [Rate(1, 3), Rate(2, 3)]).is_negative() is none
   expect left_of(1, [Rate(1, 4), Rate(3, 4)]).is_negative() == false
 }

@@ -45,6 +45,8 @@ pub fn Fraction.is_negative(self) -> Bool {
   @numerator.compare(Integer.from_int(0)) < 0
 }
 
+pub fn Fraction.is_zero(self) -> Bool { @numerator.is_zero() }
+
 // Lowest terms keep tasks that have left from making a sum longer. Only a factor of the period can
 // cancel (Knuth, TAOCP 4.5.1), so this takes time in proportion to the fraction's length.
 pub fn Fraction.plus_gain_reduced(self, gain: Gain) -> Fraction {
@@ -99,7 +101,7 @@ pub fn Fraction.plus_fraction(self, other: Fraction) -> Fraction {
 
   (own_part, other_part) = cancel_long(@denominator, other.denominator)
   sum = sum_over_common_denominator(self, other_part, other, own_part)
-  if sum.is_short() or sum.numerator.is_zero() { sum.reduced() } else { sum }
+  if sum.is_short() or sum.is_zero() { sum.reduced() } else { sum }
 }
 
 fn Fraction.plus_fraction_unreduced(self, other: Fraction) -> Fraction {

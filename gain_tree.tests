@@ -10,10 +10,7 @@ fn Node.depth(self) -> Int {
 }
 
 fn is_exactly(take spare: Spare, rate: Rate) -> Bool {
-  spare.add(Gain.taking(rate))
-  if spare.exact_with([]).is_negative() { return false }
-  spare.add(Gain.taking(Rate(1, 1_000_000)))
-  spare.exact_with([]).is_negative()
+  spare.exact_with([Gain.taking(rate)]).is_zero()
 }
 
 test "equal changes for one slot are kept as one, and come due together" {

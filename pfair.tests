@@ -1,3 +1,5 @@
+import ./tests/stepping { run_until }
+
 test "three tasks of 2/3 share two workers" {
   var scheduler = Scheduler(2)
   a = scheduler.add(Rate(2, 3))
@@ -65,7 +67,7 @@ fn scheduler_with_resident() -> Scheduler {
 fn free_after(slots: Int, period: Int, steps: Int) -> Int? {
   var scheduler = scheduler_with_resident()
   id = scheduler.add(Rate(slots, period))
-  for _ in 0..steps { _ = scheduler.step() }
+  run_until(edit scheduler, steps)
   scheduler.remove(id)
 }
 
@@ -85,7 +87,7 @@ test free_after {
 test "a share is held back for just as long, however late its task joined" {
   start = each(1_000, 100_000)
   var scheduler = scheduler_with_resident()
-  for _ in 0..start { _ = scheduler.step() }
+  run_until(edit scheduler, start)
   id = scheduler.add(Rate(4, 5))
   _ = scheduler.step()
   expect scheduler.remove(id) == start + 5
@@ -94,9 +96,9 @@ test "a share is held back for just as long, however late its task joined" {
 test "a share with a long period is given back once, and in full" {
   var scheduler = scheduler_with_resident()
   id = scheduler.add(Rate(1, 1001))
-  for _ in 0..each(0, 1) { _ = scheduler.step() }
+  run_until(edit scheduler, each(0, 1))
   free_at = scheduler.remove(id) else panic("the task was there")
-  while scheduler.now() < free_at { _ = scheduler.step() }
+  run_until(edit scheduler, free_at)
   expect scheduler.add(Rate(1, 1)) succeeds
   expect scheduler.add(Rate(1, 1001)) fails NoRoom { fits_at: none }
 }
@@ -119,7 +121,7 @@ test "a removed task stops at once, and its share is reused no sooner than it sa
 test "a refusal counts the shares that are held back, and no others" {
   var scheduler = Scheduler(2)
   ids = [Rate(1, 2), Rate(1, 4), Rate(1, 1), Rate(1, 4)].map(rate => scheduler.add(rate))
-  for _ in 0..6 { _ = scheduler.step() }
+  run_until(edit scheduler, 6)
   expect scheduler.remove(ids[0]) == 6 and scheduler.remove(ids[1]) == 8
   expect scheduler.add(Rate(4, 5)) fails NoRoom { fits_at: none }
   expect scheduler.add(Rate(3, 4)) fails NoRoom { fits_at: some(8) }
@@ -158,13 +160,13 @@ test "the last task is only removed once, and its id isn't reused" {
 test "the last task's removal frees the shares that were held back, and they aren't freed again" {
   var scheduler = Scheduler(4)
   ids = List.filled_by(4, _ => scheduler.add(Rate(99, 100)))
-  for _ in 0..10 { _ = scheduler.step() }
+  run_until(edit scheduler, 10)
   for id in ids[..3] { expect scheduler.remove(id) == 100 }
   expect scheduler.add(Rate(1, 10)) fails NoRoom { fits_at: some(100) }
   expect scheduler.remove(ids[3]) == 10
   for _ in 0..4 { expect scheduler.add(Rate(1, 1)) succeeds }
   for slot in [10, 100, 101] {
-    while scheduler.now() < slot { _ = scheduler.step() }
+    run_until(edit scheduler, slot)
     expect scheduler.add(Rate(1, 1_000)) fails NoRoom { fits_at: none }
   }
 }

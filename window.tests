@@ -42,7 +42,7 @@ test "a group deadline is where the forced run ends, for every period up to 40" 
   }
 }
 
-test "and for long periods, from just under 1/2 to just under 1" {
+test "a group deadline is where the forced run ends, for long periods and rates from about 1/2 up" {
   check_group_deadlines(each(499, 501, 667, 799, 983, 997, 999), 1000)
 }
 

@@ -276,7 +276,7 @@ fn main() {
     add_while_raise_waits(edit timed, 10_000, List.filled_by(5_000, i => 5_000 + i))
   })
 
-  run_case("the same after a batch of one period", 1, (edit timed) => {
+  run_case("adds while a raise waits, after a batch of one period", 1, (edit timed) => {
     add_while_raise_waits(edit timed, 60_000, List.filled(30_000, 45_000))
   })
 

@@ -1,10 +1,7 @@
 // Examples of changing a rate.
 
 import pfair { NoRoom, Rate, RateChange, Scheduler, Task, TaskId }
-
-fn run_until(edit scheduler: Scheduler, slot: Int) {
-  while scheduler.now() < slot { _ = scheduler.step() }
-}
+import ./stepping { run_until }
 
 fn look_up(scheduler: Scheduler, id: TaskId) -> Task {
   scheduler.task(id) else panic("the task is there")

@@ -312,7 +312,7 @@ test "the scheduler agrees with a plain one" (workers: Workers, actions: List<Ac
   }
 }
 
-test "and when most tasks have a change waiting, and others rely on it" (seed: u64) {
+test "the scheduler agrees with a plain one while tasks rely on waiting changes" (seed: u64) {
   set_time_limit(120s)
   var rng = random.new(seed)
   workers = rng.between(1, 3)
@@ -335,7 +335,7 @@ test "and when most tasks have a change waiting, and others rely on it" (seed: u
   }
 }
 
-test "and when workers come and go while shares are held back and changes wait" (seed: u64) {
+test "the scheduler agrees with a plain one while workers come and go" (seed: u64) {
   set_time_limit(120s)
   var rng = random.new(seed)
   var watch = Watch(0), model = Model { workers: 0 }
@@ -369,7 +369,9 @@ fn random_rate(edit rng: random.Rng) -> (Int, Int) {
   (slots, period)
 }
 
-test "and on long periods, up to 32 workers and a late start" (seed: u64) {
+test "the scheduler agrees with a plain one on long periods, many workers and late starts" (
+  seed: u64,
+) {
   set_time_limit(120s)
   var rng = random.new(seed)
   workers = rng.between(1, 1 << rng.between(1, 5))

@@ -76,7 +76,7 @@ test "random turnover on full workers harms nobody" (seed: u64) {
   }
 }
 
-test "nor does changing rates as fast as the scheduler allows" (seed: u64) {
+test "changing rates as fast as the scheduler allows harms nobody" (seed: u64) {
   set_time_limit(120s)
   var rng = random.new(seed)
   var watch = Watch(1 + rng.below(8))
@@ -90,7 +90,7 @@ test "nor does changing rates as fast as the scheduler allows" (seed: u64) {
   }
 }
 
-test "nor does giving up each worker as soon as the scheduler allows" (seed: u64) {
+test "giving up each worker as soon as the scheduler allows harms nobody" (seed: u64) {
   set_time_limit(120s)
   var rng = random.new(seed)
   var watch = Watch(0)

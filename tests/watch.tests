@@ -65,10 +65,6 @@ pub fn Watch.set_workers(edit self, workers: Size) {
   @check_promises()
 }
 
-pub fn Watch.run(edit self, slots: Int) {
-  for _ in 0..slots { _ = @step() }
-}
-
 pub fn Watch.step(edit self) -> List<TaskId?> {
   placed = @scheduler.step()
   expect placed.size == @scheduler.workers()

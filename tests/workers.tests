@@ -91,7 +91,7 @@ test "a worker can't go while a departed task's share needs it" {
   expect scheduler.set_workers(1) succeeds
 }
 
-test "nor while a waiting raise needs it" {
+test "a worker can't go while a waiting raise needs it" {
   var scheduler = Scheduler(2)
   a = scheduler.add(Rate(1, 4))
   b = scheduler.add(Rate(7, 10))
