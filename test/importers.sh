@@ -1,5 +1,5 @@
 #!/bin/sh
-# Checks what a program that imports the package can call.
+# Checks what a program that imports the package can call, and what the README's example prints.
 set -eu
 
 # A `pub` alias exports its type's `pub` methods too, so it's easy to offer a helper by accident.
@@ -13,7 +13,7 @@ if [ "$offered" != "$documented" ]; then
 fi
 
 mkdir -p tmp
-trap 'rm -f tmp/misuse.stet' EXIT
+trap 'rm -f tmp/misuse.stet tmp/example.stet' EXIT
 cat > tmp/misuse.stet <<'STET'
 import pfair { Rate, Scheduler }
 
@@ -28,5 +28,14 @@ STET
 
 if ! stet check tmp/misuse.stet 2>&1 | grep -q 'not-public: .task.record_run'; then
   echo "an importer can record a run that the scheduler didn't give"
+  exit 1
+fi
+
+readme_block() { sed -n "/^\`\`\`$1/,/^\`\`\`\$/p" README.md | sed '1d; $d'; }
+readme_block stet | sed 's|you/pfair|pfair|' > tmp/example.stet
+printed=$(stet run tmp/example.stet)
+if [ "$printed" != "$(readme_block text)" ]; then
+  echo "the README's example prints:"
+  echo "$printed"
   exit 1
 fi
