@@ -91,8 +91,10 @@ pub proof fn changes_without_backlog(before: Task, after: Task, now: Int, cutoff
     or backlog(after, now, cutoff) <= 0 <= backlog(before, now, cutoff)
 
   if not after.has_same_progress(before) {
-    // It has no backlog at the old rate, and starts with none at the new one.
+    // It has no backlog at the old rate.
     period_end_settles(before, now, now)
+
+    // It starts with none at the new one.
     joins_without_backlog(after, cutoff)
   }
 }

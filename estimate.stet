@@ -38,9 +38,6 @@ pub fn Estimate.of(slots: Int, period: Period) -> Estimate {
 proof fn bounds_hold_in_ticks(slots: Int, period: Period, low: Int, high: Int) {
   require low * period <= slots * scale <= high * period
   claim low * ticks_per_slot() <= slots * tick_size(period) * scale <= high * ticks_per_slot()
-
-  size = tick_size(period)
-  prove low * period * size <= slots * scale * size <= high * period * size
 }
 
 pub fn Estimate.unknown(amount: ProofOnly<Ticks>) -> Estimate {

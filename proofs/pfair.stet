@@ -132,6 +132,8 @@ proof fn departure_keeps_books(after: Books, scheduler: Scheduler, held: [Held],
   }
 
   books_are_sound(scheduler)
+
+  // The task's rate comes off every slot's load, and is held back in its place.
   load_follows_removal(after.tasks, before.tasks, id)
   leaves_within_period(task, before.now)
   freeing_keeps_total_at(held, before.now)

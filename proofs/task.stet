@@ -48,7 +48,6 @@ proof fn catches_up_in_period(rate: Rate, piece: Int, periods: Int) {
   claim caught_up_after(rate, piece) <= periods * rate.period
 
   (due, gain) = (due_after(rate, piece), rate.period - rate.slots)
-  prove due <= periods * rate.period
   prove piece * gain <= periods * gain * rate.slots
   prove due - piece <= periods * gain
 }
